@@ -1,0 +1,111 @@
+// Reads reports from CSV with the columns station, end, hours and amount.
+import csv
+import time
+import ./rain { Amount, Report, Window }
+
+pub data Station {
+  name: Text,
+  // From the start of its first report to the end of its last, counting those marked as missing.
+  extent: Window,
+  // Each different report, and the lines of the input that gave it.
+  lines: Map<Report, List<Int>> = Map(),
+}
+
+pub table Problem | message: Str {
+  no_station      | "the station is blank"
+  bad_end         | "the end must be a time with an offset, such as 2027-01-09T06:00:00Z"
+  bad_hours       | "the hours must be 1, 6, 12 or 24"
+  bad_amount      | "the amount must be whole tenths of a millimeter, T for a trace or M for missing"
+  negative_amount | "the amount can't be negative"
+  huge_amount     | "the amount is too large"
+}
+
+// Says what's wrong with each bad line.
+pub data InvalidInput { messages: List<Text> }
+
+// Where each column is in a row.
+type Columns { station: Size, end: Size, hours: Size, amount: Size }
+
+// A line of the input. Its amount is none if the report is missing.
+type Row { station: Text, window: Window, amount: Amount? }
+
+// Returns the stations in order of their names. One bad line makes the whole input invalid.
+pub fn read_stations(text: Str) -> List<Station> {
+  var stations = Map<Text, Station>(), messages = List<Text>()
+  {
+    var reader = csv.named_reader(text, ',')
+    columns = find_columns(reader.names)
+    while reader.next() {
+      row = parse_row(reader.row, columns) catch problem {
+        messages.push("line {reader.line}: {problem.message}")
+        continue
+      }
+
+      edit station = stations.get_or_insert_by(row.station, () => Station {
+        name: row.station,
+        extent: row.window,
+      })
+
+      station.add(row, reader.line)
+    }
+  } catch csv.ParseError(error) {
+    messages.push("line {error.line}: {error.kind.message()}")
+  }
+
+  if not messages.is_empty() { fail InvalidInput { messages } }
+  var sorted = List<Station>()
+  for _, station in take stations { sorted.push(station) }
+  sorted.sort_by(station => station.name[..])
+  sorted
+}
+
+fn Station.add(edit self, row: Row, line: Int) {
+  @extent = Window {
+    start: min(@extent.start, row.window.start),
+    end: max(@extent.end, row.window.end),
+  }
+
+  if row.amount is some(amount) {
+    @lines.get_or_insert(Report { window: row.window, amount }, []).push(line)
+  }
+}
+
+fn find_columns(header: [Text]) -> Columns {
+  Columns {
+    station: find_column(header, "station"),
+    end: find_column(header, "end"),
+    hours: find_column(header, "hours"),
+    amount: find_column(header, "amount"),
+  }
+}
+
+fn find_column(header: [Text], name: Str) -> Size {
+  if header.count(cell => cell.trim() == name) > 1 {
+    fail InvalidInput { messages: ["the header has two columns named {name}"] }
+  }
+
+  header.find_where(cell => cell.trim() == name)
+    else fail InvalidInput { messages: ["the header has no column named {name}"] }
+}
+
+fn parse_row(cells: [Text], columns: Columns) -> Row {
+  station = cells[columns.station].trim()
+  if station.is_empty() { fail Problem.no_station }
+  end = time.parse(cells[columns.end].trim()) else fail Problem.bad_end
+  hours = cells[columns.hours].trim().to_int() else fail Problem.bad_hours
+  if hours is not 1 | 6 | 12 | 24 { fail Problem.bad_hours }
+  amount = parse_amount(cells[columns.amount].trim())
+  Row { station, window: Window { start: end - 1h * hours, end }, amount }
+}
+
+// Returns none for a missing report, which says nothing about the weather.
+fn parse_amount(cell: Str) -> Amount? {
+  if cell is "" | "M" { return none }
+  if cell == "T" { return :trace }
+  digits = cell.trim_prefix("-")
+  if digits.is_empty() or not digits.bytes.all(byte => byte.is_digit()) { fail Problem.bad_amount }
+  if cell.starts_with("-") { fail Problem.negative_amount }
+  tenths = digits.to_int() else fail Problem.huge_amount
+  if tenths > rain.max_reported_tenths { fail Problem.huge_amount }
+  Amount.of_tenths(tenths)
+}

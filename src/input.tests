@@ -1,0 +1,81 @@
+const header = "station,end,hours,amount\n"
+
+fn reports_in(text: Str) -> List<Text> {
+  read_stations(text).flat_map(
+    station => rain.in_order(station.lines.keys()).map(report => "{station.name} {report}")
+  )
+}
+
+fn complaints_about(text: Str) -> List<Text> {
+  _ = read_stations(text) catch invalid { return invalid.messages }
+  []
+}
+
+test "dry, trace and measured amounts stay distinct, and a missing one is no report" {
+  rows = """
+    b,2027-01-09T06:00:00Z,6,0
+    b,2027-01-09T12:00:00Z,12,T
+    a,2027-01-09T12:00:00Z,24,35
+    a,2027-01-09T13:00:00Z,1,M
+    a,2027-01-09T14:00:00Z,1,
+    """
+  expect reports_in(header + rows) == [
+    "a 24h@2027-01-09T12:00:00Z=35",
+    "b 6h@2027-01-09T06:00:00Z=0",
+    "b 12h@2027-01-09T12:00:00Z=T",
+  ]
+
+  extent = read_stations(header + rows)[0].extent
+  expect rain.timestamp(extent.start) == "2027-01-08T12:00:00Z"
+  expect rain.timestamp(extent.end) == "2027-01-09T14:00:00Z"
+}
+
+test "columns are found by name, whatever else a spreadsheet adds" {
+  text =
+    "\u{feff}amount, note, hours, end, station\r\n 7 ,wet,1,2027-01-09T06:53:00Z,\"Ås, Norway\"\r\n"
+  expect reports_in(text) == ["Ås, Norway 1h@2027-01-09T06:53:00Z=7"]
+}
+
+test "the same report under another offset is a repeat" {
+  rows = "a,2027-01-09T06:00:00Z,6,4\n\na,2027-01-09T01:00:00-05:00,6,4\n"
+  expect read_stations(header + rows)[0].lines.values() == [[2, 4]]
+}
+
+table BadRow     | row: Str                                        | problem: Problem {
+  blank_station  | " ,2027-01-09T06:00:00Z,6,1"                    | :no_station
+  no_offset      | "a,2027-01-09T06:00:00,6,1"                     | :bad_end
+  no_such_day    | "a,2027-02-30T06:00:00Z,6,1"                    | :bad_end
+  zero_hours     | "a,2027-01-09T06:00:00Z,0,1"                    | :bad_hours
+  three_hours    | "a,2027-01-09T06:00:00Z,3,1"                    | :bad_hours
+  millimeters    | "a,2027-01-09T06:00:00Z,6,1.5"                  | :bad_amount
+  dash           | "a,2027-01-09T06:00:00Z,6,-"                    | :bad_amount
+  negative       | "a,2027-01-09T06:00:00Z,6,-1"                   | :negative_amount
+  just_too_large | "a,2027-01-09T06:00:00Z,6,4294967296"           | :huge_amount
+  far_too_large  | "a,2027-01-09T06:00:00Z,6,99999999999999999999" | :huge_amount
+}
+
+test "each kind of bad row is refused" {
+  bad = each(BadRow.all)
+  expect complaints_about(header + bad.row) == ["line 2: {bad.problem.message}"]
+}
+
+test "every bad line is named, up to one that isn't CSV" {
+  rows = "a,x,6,1\na,2027-01-09T06:00:00Z,6,1\na,2027-01-09T06:00:00Z,5,1\n\"a\n"
+  expect complaints_about(header + rows).map(message => message.first_bytes(6))
+    == ["line 2", "line 4", "line 5"]
+}
+
+test "the header has to name each column once" {
+  expect complaints_about("") == ["the header has no column named station"]
+  expect complaints_about("station,end,hours\n") == ["the header has no column named amount"]
+  expect complaints_about("station,end, end,hours,amount\n")
+    == ["the header has two columns named end"]
+  expect reports_in(header).is_empty()
+}
+
+test "damaged input is read or refused, and never panics" (position: u16, byte: u8) {
+  var bytes =
+    copy (header + "a,0000-01-01T06:00:00+01:00,24,35\n\"b\",9999-12-31T23:00:00Z,1,T\n").bytes
+  bytes[Int(position) % bytes.size] = byte
+  _ = complaints_about(bytes.utf8_lossy())
+}

@@ -1,0 +1,68 @@
+// What a station reports: an amount of precipitation over a window of time.
+import time
+
+// No gauge comes near this. It's here so that sums of reports can't overflow.
+pub const max_reported_tenths = 4_294_967_295
+
+pub type Tenths = Int where it >= 1
+
+// A trace is precipitation too slight to measure. It adds no tenths to a total, but it isn't dry.
+pub type Amount = dry | trace | measured(Tenths)
+
+pub fn Amount.of_tenths(tenths: Int) -> Amount {
+  require tenths >= 0
+
+  if tenths == 0 { :dry } else { :measured(tenths) }
+}
+
+pub fn Amount.tenths(self) -> Int {
+  if self is :measured(tenths) { tenths } else { 0 }
+}
+
+// Amounts are ordered as 0, T, 1, 2 and so on.
+pub fn Amount.rank(self) -> Int {
+  match self {
+    :dry => -1
+    :trace => 0
+    :measured(tenths) => tenths
+  }
+}
+
+pub Amount is Shown {
+  fn text(self) -> Text {
+    if self is :trace { "T" } else { "{@tenths()}" }
+  }
+}
+
+// The time from `start` up to `end`. The next window can begin at `end` without overlapping.
+pub data Window { start: Moment, end: Moment } where start < end
+
+pub data Report { window: Window, amount: Amount }
+
+pub fn Report.hours(self) -> Int { (@window.end - @window.start) / 1h }
+
+// Whether the years 0 to 9999, which are all that a timestamp can show, include this moment.
+pub fn has_timestamp(moment: Moment) -> Bool { time.min_millis <= moment.ms() <= time.max_millis }
+
+pub fn timestamp(moment: Moment) -> Text {
+  require has_timestamp(moment)
+
+  "{time.Timestamp.of(moment)}"
+}
+
+// A report is cited by its contents, so that the feed can be checked without the input.
+pub Report is Shown {
+  fn text(self) -> Text { "{@hours()}h@{timestamp(@window.end)}={@amount}" }
+}
+
+// The order in which reports are worked through and listed.
+pub fn Report.sort_key(self) -> (Moment, Moment, Int) {
+  (@window.end, @window.start, @amount.rank())
+}
+
+// Returns the reports in order, with each one once.
+pub fn in_order(reports: [Report]) -> List<Report> {
+  var sorted = reports.sorted_by(report => report.sort_key())
+  sorted.dedup()
+  sorted
+}
