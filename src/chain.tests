@@ -1,7 +1,4 @@
-import ./samples { hour, total, trace_in }
-
-fn plus(report: Report) -> Step { Step { report, is_added: true } }
-fn minus(report: Report) -> Step { Step { report, is_added: false } }
+import ./samples { hour, minus, plus, total, trace_in }
 
 test "a total less its first half limits its second half, both ways" {
   whole = total(0, 12, 35)

@@ -62,6 +62,8 @@ pub fn Report.sort_key(self) -> (Moment, Moment, Int) {
 
 // Returns the reports in order, with each one once.
 pub fn in_order(reports: [Report]) -> List<Report> {
+  claim every report in reports { result.has(report) }
+
   var sorted = reports.sorted_by(report => report.sort_key())
   sorted.dedup()
   sorted

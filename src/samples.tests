@@ -1,4 +1,5 @@
 // Short ways to write reports in tests, with times in hours from the start of 1970.
+import ./chain { Step }
 import ./rain { Amount, Report, Window }
 
 pub fn hour(count: Int) -> Moment { Moment.epoch() + 1h * count }
@@ -12,3 +13,6 @@ pub fn total(start: Int, end: Int, tenths: Int) -> Report {
 pub fn trace_in(start: Int, end: Int) -> Report {
   Report { window: hours(start, end), amount: :trace }
 }
+
+pub fn plus(report: Report) -> Step { Step { report, is_added: true } }
+pub fn minus(report: Report) -> Step { Step { report, is_added: false } }

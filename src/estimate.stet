@@ -1,0 +1,91 @@
+// What the feed says about a window. The search proposes chains, and the bounds are worked out from
+// those here, so a mistake in the search can't publish a wrong one.
+import ./chain { Chain }
+import ./rain { Amount, Report, Window }
+import ./weather { Shower, fell_at_least, fell_at_most, is_during, is_true }
+
+pub type Estimate {
+  pub readonly window: Window,
+  pub readonly least: Amount,
+  pub readonly most: Amount?,  // This is none if there's no upper bound.
+  pub readonly reports: List<Report>,
+}
+  // Whatever the weather was, if these reports are true of it then so are the bounds.
+  claim every showers: List<Shower> {
+    if every report in @reports { is_true(report, showers) } {
+      fell_at_least(showers, @window, @least)
+        and if @most is some(most) { fell_at_most(showers, @window, most) }
+    }
+  }
+
+  // Time without a report is never taken for dry.
+  claim if @most is not none {
+    every moment: Moment {
+      if is_during(moment, @window) {
+        any report in @reports { is_during(moment, report.window) }
+      }
+    }
+  }
+
+// `lower` has to lead from the window's end to its start, and `upper` from its start to its end.
+pub fn Estimate.new(window: Window, lower: Chain, upper: Chain?) -> Estimate {
+  claim result.window == window
+
+  least = lower_bound(window, lower)
+  var most: Amount? = none, reports = lower.reports()
+  if upper is some(given) {
+    most = upper_bound(window, given)
+    reports.append(given.reports())
+  }
+
+  Estimate { window, least, most, reports: rain.in_order(reports) }
+}
+
+// The one amount that the window can have had, if there is just one.
+pub fn Estimate.exact(self) -> Amount? {
+  claim if result is some(amount) {
+    every showers: List<Shower> {
+      if every report in @reports { is_true(report, showers) } {
+        is_true(Report { window: @window, amount }, showers)
+      }
+    }
+  }
+
+  if @most == @least { @least } else { none }
+}
+
+pub fn Estimate.allows(self, amount: Amount) -> Bool {
+  if @most is some(most) and amount.rank() > most.rank() { return false }
+  amount.rank() >= @least.rank()
+}
+
+fn lower_bound(window: Window, lower: Chain) -> Amount {
+  claim every showers: List<Shower> {
+    if lower.is_true(showers) { fell_at_least(showers, window, result) }
+  } by {
+    chain.rise_is_what_fell(showers, window)
+  }
+
+  limit = lower.limit(window.end, window.start) else panic("a lower chain has a gap")
+  if limit >= 0 { return :dry }
+  match lower.measure {
+    :tenths => :measured(-limit)
+    :showers => :trace
+  }
+}
+
+fn upper_bound(window: Window, upper: Chain) -> Amount {
+  claim every showers: List<Shower> {
+    if upper.is_true(showers) { fell_at_most(showers, window, result) }
+  } by {
+    chain.rise_is_what_fell(showers, window)
+  }
+
+  limit = upper.limit(window.start, window.end) else panic("an upper chain has a gap")
+  match (upper.measure, limit) {
+    (:tenths, 1..) => :measured(limit)
+    (:tenths, 0) => :trace
+    (:showers, 0) => :dry
+    else => panic("an upper chain gives no amount")
+  }
+}
