@@ -1,0 +1,169 @@
+// Finds the best chains among one station's reports, in one measure.
+//
+// The moments at which reports start and end are the nodes of a graph, and the best chain is a
+// shortest path in it. Reports only join nodes that are close in time, so routes are kept just for
+// the pairs that some report or question spans. One pass forward finds the best route for each pair
+// by way of earlier nodes, and one pass backward lets the later nodes in. Each takes time in
+// proportion to the length of the record, however far a chain reaches.
+import ./chain { Chain, Measure, Step }
+import ./rain { Report, Window }
+
+// A position in the network's list of moments.
+type Node = Size
+
+type Way = slip_back | across(report: Size) | through(Node)
+type Route { total: Int, report_count: Int, way: Way }
+
+// A node's routes to and from each of the nodes from `first` up to itself.
+type Column { first: Node, offset: Size }
+
+pub type Network {
+  measure: Measure,
+  reports: List<Report>,
+  moments: List<Moment>,
+  columns: List<Column> = [],
+  routes: List<Route?> = [],
+}
+
+// `reports` have to be in order. `questions` are the windows that `best_chain` will be asked about,
+// though one needn't be listed if no report starts or ends inside it.
+pub fn Network.new(measure: Measure, reports: [Report], questions: [Window]) -> Network {
+  useful = reports.filter(
+    report => measure.least(report.amount) > 0 or measure.most(report.amount) is not none
+  )
+  var moments = List<Moment>()
+  for report in useful { moments.extend([report.window.start, report.window.end]) }
+  moments.sort_by_int(moment => moment.micros())
+  moments.dedup()
+
+  var network = Network { measure, reports: useful, moments }
+  network.lay_out(questions)
+  network
+}
+
+fn Network.lay_out(edit self, questions: [Window]) {
+  var firsts = List.filled_by(@moments.size, node => max(node - 1, 0))
+  for window in @reports.map(report => report.window) + questions {
+    for (from, to) in [(window.start, window.end), (window.end, window.start)] {
+      (origin, target) = @nodes_for(from, to) else continue
+      edit first = firsts[max(origin, target)]
+      first = min(first, min(origin, target))
+    }
+  }
+
+  var offset = 0
+  for node, first in firsts {
+    @columns.push(Column { first, offset })
+    offset += 2 * (node - first)
+  }
+
+  @routes = List.filled(offset, none)
+}
+
+// Where a chain between two moments joins the network and leaves it, by slipping back at each end.
+fn Network.nodes_for(self, from: Moment, to: Moment) -> (Node, Node)? {
+  after_origin = @moments.partition_point(moment => moment <= from)
+  target = @moments.partition_point(moment => moment < to)
+  if after_origin == 0 or target == @moments.size { return none }
+  (after_origin - 1, target)
+}
+
+fn Network.slot(self, from: Node, to: Node) -> Int {
+  column = @columns[max(from, to)]
+  if min(from, to) < column.first { panic("no route is kept between these nodes") }
+  column.offset + 2 * (min(from, to) - column.first) + if from < to { 0 } else { 1 }
+}
+
+// Between routes with the same total, the one that cites fewer reports is better.
+fn Network.offer(edit self, from: Node, to: Node, route: Route) {
+  edit best = @routes[@slot(from, to)]
+  if best is some(old_route)
+      and (old_route.total, old_route.report_count) <= (route.total, route.report_count) {
+    return
+  }
+
+  best = route
+}
+
+fn Network.offer_through(edit self, from: Node, middle: Node, to: Node) {
+  first = @routes[@slot(from, middle)] else return
+  second = @routes[@slot(middle, to)] else return
+  total = first.total + second.total
+  @offer(from, to, Route {
+    total,
+    report_count: first.report_count + second.report_count,
+    way: :through(middle),
+  })
+}
+
+// Finds a node's routes by way of earlier nodes. They depend on no report that ends after it.
+fn Network.fill_column(edit self, node: Node) {
+  first = @columns[node].first
+  for earlier in first..node {
+    @routes[@slot(earlier, node)] = none
+    @routes[@slot(node, earlier)] = Route { total: 0, report_count: 0, way: :slip_back }
+  }
+
+  end = @moments[node]
+  for index in @reports.partition_point(report => report.window.end < end)..@reports.size {
+    report = @reports[index]
+    if report.window.end != end { break }
+    start = @moments.partition_point(moment => moment < report.window.start)
+    least = @measure.least(report.amount)
+    @offer(node, start, Route { total: -least, report_count: 1, way: :across(index) })
+    if @measure.most(report.amount) is some(most) {
+      @offer(start, node, Route { total: most, report_count: 1, way: :across(index) })
+    }
+  }
+
+  for earlier in first..node {
+    for middle in max(first, @columns[earlier].first)..earlier {
+      @offer_through(earlier, middle, node)
+      @offer_through(node, middle, earlier)
+    }
+  }
+}
+
+// Makes every route the best there is. The reports mustn't contradict one another.
+pub fn Network.solve(edit self) {
+  for node in 0..@moments.size { @fill_column(node) }
+
+  var neighbors = List<Node>()  // These are the later nodes that have routes to `node`.
+  for node in reverse 0..@moments.size {
+    neighbors.retain(later => @columns[later].first <= node)
+    for later in neighbors {
+      for middle in neighbors {
+        if middle == later { continue }
+        @offer_through(node, middle, later)
+        @offer_through(later, middle, node)
+      }
+    }
+
+    neighbors.push(node)
+  }
+}
+
+// After `solve`, returns the chain with the lowest limit between two moments, if there's any chain.
+pub fn Network.best_chain(self, from: Moment, to: Moment) -> Chain? {
+  var steps = List<Step>()
+  if @nodes_for(from, to) is some((origin, target)) and (from < to or target < origin) {
+    if @routes[@slot(origin, target)] is none { return none }
+    @add_steps(edit steps, origin, target)
+  } else if from < to {
+    return none
+  }
+
+  Chain { measure: @measure, steps }
+}
+
+fn Network.add_steps(self, edit steps: List<Step>, origin: Node, target: Node) {
+  var legs: List<(Node, Node)> = [(origin, target)]
+  while legs.pop() is some((from, to)) {
+    route = @routes[@slot(from, to)] else panic("each leg of a route has a route")
+    match route.way {
+      :slip_back => {}
+      :across(index) => steps.push(Step { report: @reports[index], is_added: from < to })
+      :through(middle) => legs.extend([(middle, to), (from, middle)])
+    }
+  }
+}
