@@ -23,6 +23,9 @@ pub type Network {
   moments: List<Moment>,
   columns: List<Column> = [],
   routes: List<Route?> = [],
+  withdrawn: Set<Report> = Set(),
+  // How many columns the forward pass has filled without meeting a contradiction.
+  filled: Size = 0,
 }
 
 // `reports` have to be in order. `questions` are the windows that `best_chain` will be asked about,
@@ -108,6 +111,7 @@ fn Network.fill_column(edit self, node: Node) {
   for index in @reports.partition_point(report => report.window.end < end)..@reports.size {
     report = @reports[index]
     if report.window.end != end { break }
+    if @withdrawn.has(report) { continue }
     start = @moments.partition_point(moment => moment < report.window.start)
     least = @measure.least(report.amount)
     @offer(node, start, Route { total: -least, report_count: 1, way: :across(index) })
@@ -124,9 +128,42 @@ fn Network.fill_column(edit self, node: Node) {
   }
 }
 
+// Goes on with the forward pass until it finds a chain that leads from a moment back to itself with
+// a limit below zero. Withdraw one of that chain's reports before asking for the next.
+pub fn Network.find_contradiction(edit self) -> Chain? {
+  while @filled < @moments.size {
+    @fill_column(@filled)
+    if @negative_loop(@filled) is some(found) { return found }
+    @filled += 1
+  }
+
+  none
+}
+
+fn Network.negative_loop(self, node: Node) -> Chain? {
+  for earlier in reverse @columns[node].first..node {
+    there = @routes[@slot(earlier, node)] else continue
+    back = @routes[@slot(node, earlier)] else continue
+    if there.total + back.total >= 0 { continue }
+
+    var steps = List<Step>()
+    @add_steps(edit steps, earlier, node)
+    @add_steps(edit steps, node, earlier)
+    return Chain { measure: @measure, steps }
+  }
+
+  none
+}
+
+// Leaves a report out, and winds the forward pass back to before it was used.
+pub fn Network.withdraw(edit self, report: Report) {
+  @withdrawn.add(report)
+  @filled = min(@filled, @moments.partition_point(moment => moment < report.window.end))
+}
+
 // Makes every route the best there is. The reports mustn't contradict one another.
 pub fn Network.solve(edit self) {
-  for node in 0..@moments.size { @fill_column(node) }
+  if @find_contradiction() is not none { panic("the accepted reports contradict one another") }
 
   var neighbors = List<Node>()  // These are the later nodes that have routes to `node`.
   for node in reverse 0..@moments.size {
