@@ -3,6 +3,7 @@ import ./chain { Measure }
 import ./conflict { Conflict }
 import ./network { Network }
 import ./rain { Report }
+import ./solver { Solver }
 
 // Each report is either accepted or in a conflict.
 pub data Screening { accepted: List<Report>, conflicts: List<Conflict> = [] }
@@ -11,6 +12,9 @@ pub data Screening { accepted: List<Report>, conflicts: List<Conflict> = [] }
 pub fn screen(take reports: List<Report>) -> Screening {
   var screening = Screening { accepted: reports }
   for measure in Measure.all { screening.remove_contradictions(measure) }
+
+  var suspects = rain.in_order(screening.conflicts.flat_map(found => found.reports))
+  while not suspects.is_empty() { suspects = screening.remove_opponents(suspects) }
   screening
 }
 
@@ -24,6 +28,30 @@ fn Screening.remove_contradictions(edit self, measure: Measure) {
   }
 
   @accepted.retain(report => not set_aside.has(report))
+}
+
+// Reports that agree among themselves may still rule out one that was set aside. Of three amounts
+// for the same hour, the third would otherwise be published only because it came last. So those
+// reports are set aside too. Returns the suspects that were ruled out, which need another look.
+fn Screening.remove_opponents(edit self, suspects: [Report]) -> List<Report> {
+  solver = Solver(@accepted, suspects.map(suspect => suspect.window))
+  var ruled_out = List<Report>(), set_aside = Set<Report>()
+  for suspect in suspects {
+    estimate = solver.estimate(suspect.window)
+    if estimate.allows(suspect.amount) { continue }
+    ruled_out.push(suspect)
+
+    // The solver doesn't know what this round has set aside, so that may have settled it already.
+    if estimate.reports.any(report => set_aside.has(report)) { continue }
+    clash = conflict_among(rain.in_order(estimate.reports + [suspect]))
+      else panic("an amount outside a window's bounds contradicts the reports behind them")
+    found = without_bystanders(clash)
+    set_aside.extend(found.reports)
+    @conflicts.push(found)
+  }
+
+  @accepted.retain(report => not set_aside.has(report))
+  ruled_out
 }
 
 fn conflict_among(reports: [Report]) -> Conflict? {

@@ -1,3 +1,4 @@
+import random
 import ./model
 import ./samples { total, trace_in }
 
@@ -24,6 +25,45 @@ test "a trace conflicts with dry reports only if they cover all of it" {
 
 test "traces don't add up to a tenth" {
   expect groups([trace_in(0, 6), trace_in(6, 12), total(0, 12, 1)]).size == 1
+}
+
+test "none of three amounts for the same hours wins" {
+  expect screen([total(0, 6, 5), total(0, 6, 7), total(0, 6, 9)]).accepted.is_empty()
+}
+
+test "every hour that contradicts a dry day is set aside, and not just the first" {
+  dry_hour = total(5, 6, 0)
+  reports = [total(0, 24, 0), total(1, 2, 3), trace_in(3, 4), dry_hour, total(9, 10, 8)]
+  expect screen(rain.in_order(reports)).accepted == [dry_hour]
+}
+
+test "no report is ruled out by those that are accepted" (seed: u32) {
+  reports = model.small_reports(seed, errors_in_ten: 4)
+  accepted = screen(reports).accepted
+  for report in reports { expect not model.weathers(accepted + [report]).is_empty() }
+}
+
+test "one wrong report in a long record is in every conflict" (seed: u32, error: u8) {
+  (_, honest) = model.long_record(seed, 120)
+  if honest.is_empty() { return }
+  var reports = honest, rng = random.new(seed)
+  index = rng.below(reports.size)
+  reports[index].amount = model.amount_of(Int(error) - 1)
+  expect screen(reports).conflicts.all(found => found.reports.has(reports[index]))
+}
+
+test "with many wrong reports, each conflict has one, and the rest take no side" (seed: u32) {
+  (_, honest) = model.long_record(seed, 96)
+  var reports = honest, rng = random.new(seed)
+  for edit report in reports {
+    if rng.below(15) == 0 { report.amount = model.amount_of(rng.below(30) - 1) }
+  }
+
+  screening = screen(reports)
+  for found in screening.conflicts { expect not found.reports.all(report => honest.has(report)) }
+  for report in reports.filter(report => not screening.accepted.has(report)) {
+    expect conflict_among(rain.in_order(screening.accepted + [report])) is none
+  }
 }
 
 test "accepted reports agree, and each conflict is a least group that doesn't" (seed: u32) {
