@@ -1,5 +1,6 @@
 // Puts the parts together for each station, and writes the feed as CSV.
 import csv
+import ./disputes { Disputes }
 import ./estimate { Estimate }
 import ./input { Station }
 import ./periods { Periods, Schedule }
@@ -46,19 +47,23 @@ fn status_of(estimate: Estimate) -> Status {
 // Passes the feed to `add` a row at a time, since it can be much larger than the input.
 pub fn Feed.write<E>(self, add: fn([u8]) fails E) {
   var out = csv.Writer.for_programs(',', line_ending: :lf)
-  out.write_row(["station", "start", "end", "status", "amount", "min", "max", "reports"])
+  out.write_row([
+    "station", "start", "end", "status", "amount", "min", "max", "reports", "conflicts",
+  ])
   add(out.take_text())
   for part in @stations {
     accepted = part.screening.accepted
     solver = Solver(accepted, part.periods.touched_by(accepted))
+    disputed = Disputes(part.screening.conflicts)
     for index in 0..part.periods.count {
-      out.write_row(cells(part.station.name, solver.estimate(part.periods.window(index))))
+      window = part.periods.window(index)
+      out.write_row(cells(part.station.name, solver.estimate(window), disputed.during(window)))
       add(out.take_text())
     }
   }
 }
 
-fn cells(station: Str, estimate: Estimate) -> List<Text> {
+fn cells(station: Str, estimate: Estimate, conflict_numbers: [Int]) -> List<Text> {
   [
     station,
     rain.timestamp(estimate.window.start),
@@ -68,9 +73,38 @@ fn cells(station: Str, estimate: Estimate) -> List<Text> {
     amount_cell(estimate.least),
     amount_cell(estimate.most),
     estimate.reports.map(report => "{report}").join(" "),
+    spaced(conflict_numbers),
   ]
 }
 
 fn amount_cell(amount: rain.Amount?) -> Text {
   if amount is some(known) { "{known}" } else { "" }
+}
+
+fn spaced(numbers: [Int]) -> Text { numbers.map(number => "{number}").join(" ") }
+
+// A message for each conflict, which says where its reports are in the input.
+pub fn Feed.describe_conflicts(self) -> List<Text> {
+  var messages = List<Text>()
+  for part in @stations {
+    for index, found in part.screening.conflicts {
+      reports = found.reports.map(report => part.describe(report)).join(", ")
+      messages.push("{part.station.name}, conflict {index + 1}: {reports}")
+    }
+  }
+
+  messages
+}
+
+fn StationFeed.describe(self, report: rain.Report) -> Text {
+  lines = @lines_of(report)
+  "{report} ({if lines.size == 1 { "line" } else { "lines" }} {spaced(lines)})"
+}
+
+fn StationFeed.lines_of(self, report: rain.Report) -> [Int] {
+  @station.lines.get(report) else panic("a conflict's reports come from the input")
+}
+
+pub fn Feed.set_aside_count(self) -> Int {
+  @stations.sum(part => part.station.lines.size - part.screening.accepted.size)
 }

@@ -64,11 +64,11 @@ fn run(options: Options) -> u8 {
     fail Stop { exit_code: exit_output_lost, messages: ["the feed wasn't written in full: {e}"] }
   }
 
-  if prepared.stations.all(part => part.screening.conflicts.is_empty()) {
-    0
-  } else {
-    exit_reports_set_aside
-  }
+  set_aside = prepared.set_aside_count()
+  if set_aside == 0 { return 0 }
+  for message in prepared.describe_conflicts() { tell(message) }
+  tell("{set_aside} contradictory reports were set aside")
+  exit_reports_set_aside
 }
 
 fn main() -> u8 {

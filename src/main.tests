@@ -1,8 +1,12 @@
 // These tests run the real main on a simulated machine.
+import csv
+import random
 import server/scenarios { CommandResult, run_command, start_command }
+import ./model
+import ./rain
 
 const header = "station,end,hours,amount\n"
-const feed_header = "station,start,end,status,amount,min,max,reports\n"
+const feed_header = "station,start,end,status,amount,min,max,reports,conflicts\n"
 
 const sample = header + """
   Oban,2027-01-08T06:00:00Z,6,10
@@ -17,16 +21,32 @@ const sample = header + """
   """
 
 const sample_feed = feed_header + """
-  Leeds,2027-01-08T00:00:00Z,2027-01-08T06:00:00Z,exact,0,0,0,6h@2027-01-08T06:00:00Z=0
-  Leeds,2027-01-08T06:00:00Z,2027-01-08T12:00:00Z,exact,T,T,T,6h@2027-01-08T06:00:00Z=0 12h@2027-01-08T12:00:00Z=T
-  Leeds,2027-01-08T12:00:00Z,2027-01-08T18:00:00Z,exact,8,8,8,6h@2027-01-08T18:00:00Z=8
-  Leeds,2027-01-08T18:00:00Z,2027-01-09T00:00:00Z,dry_or_trace,,0,T,6h@2027-01-08T18:00:00Z=8 12h@2027-01-09T00:00:00Z=8
-  Oban,2027-01-08T00:00:00Z,2027-01-08T06:00:00Z,exact,10,10,10,6h@2027-01-08T06:00:00Z=10
-  Oban,2027-01-08T06:00:00Z,2027-01-08T12:00:00Z,exact,25,25,25,6h@2027-01-08T06:00:00Z=10 12h@2027-01-08T12:00:00Z=35
-  Oban,2027-01-08T12:00:00Z,2027-01-08T18:00:00Z,range,,0,25,12h@2027-01-08T12:00:00Z=35 24h@2027-01-09T00:00:00Z=60
-  Oban,2027-01-08T18:00:00Z,2027-01-09T00:00:00Z,range,,0,25,12h@2027-01-08T12:00:00Z=35 24h@2027-01-09T00:00:00Z=60
-  Oban,2027-01-09T00:00:00Z,2027-01-09T06:00:00Z,unknown,,0,,
-  Oban,2027-01-09T06:00:00Z,2027-01-09T12:00:00Z,at_least,,2,,1h@2027-01-09T07:00:00Z=2
+  Leeds,2027-01-08T00:00:00Z,2027-01-08T06:00:00Z,exact,0,0,0,6h@2027-01-08T06:00:00Z=0,
+  Leeds,2027-01-08T06:00:00Z,2027-01-08T12:00:00Z,exact,T,T,T,6h@2027-01-08T06:00:00Z=0 12h@2027-01-08T12:00:00Z=T,
+  Leeds,2027-01-08T12:00:00Z,2027-01-08T18:00:00Z,exact,8,8,8,6h@2027-01-08T18:00:00Z=8,
+  Leeds,2027-01-08T18:00:00Z,2027-01-09T00:00:00Z,dry_or_trace,,0,T,6h@2027-01-08T18:00:00Z=8 12h@2027-01-09T00:00:00Z=8,
+  Oban,2027-01-08T00:00:00Z,2027-01-08T06:00:00Z,exact,10,10,10,6h@2027-01-08T06:00:00Z=10,
+  Oban,2027-01-08T06:00:00Z,2027-01-08T12:00:00Z,exact,25,25,25,6h@2027-01-08T06:00:00Z=10 12h@2027-01-08T12:00:00Z=35,
+  Oban,2027-01-08T12:00:00Z,2027-01-08T18:00:00Z,range,,0,25,12h@2027-01-08T12:00:00Z=35 24h@2027-01-09T00:00:00Z=60,
+  Oban,2027-01-08T18:00:00Z,2027-01-09T00:00:00Z,range,,0,25,12h@2027-01-08T12:00:00Z=35 24h@2027-01-09T00:00:00Z=60,
+  Oban,2027-01-09T00:00:00Z,2027-01-09T06:00:00Z,unknown,,0,,,
+  Oban,2027-01-09T06:00:00Z,2027-01-09T12:00:00Z,at_least,,2,,1h@2027-01-09T07:00:00Z=2,
+
+  """
+
+const contradictory = header + """
+  Oban,2027-01-08T06:00:00Z,6,40
+  Oban,2027-01-08T12:00:00Z,12,35
+  Oban,2027-01-08T18:00:00Z,6,2
+  Oban,2027-01-08T06:00:00Z,6,40
+  Leeds,2027-01-08T06:00:00Z,6,1
+  """
+
+const contradictory_feed = feed_header + """
+  Leeds,2027-01-08T00:00:00Z,2027-01-08T06:00:00Z,exact,1,1,1,6h@2027-01-08T06:00:00Z=1,
+  Oban,2027-01-08T00:00:00Z,2027-01-08T06:00:00Z,unknown,,0,,,1
+  Oban,2027-01-08T06:00:00Z,2027-01-08T12:00:00Z,unknown,,0,,,1
+  Oban,2027-01-08T12:00:00Z,2027-01-08T18:00:00Z,exact,2,2,2,6h@2027-01-08T18:00:00Z=2,
 
   """
 
@@ -51,8 +71,8 @@ test "reports from outside --from and --to still count" with scenarios {
     expect run_command(
       "in -p 12h --from 2027-01-08T13:00:00+01:00 --to 2027-01-09T00:00:00Z"
     ).stdout == feed_header + """
-      Leeds,2027-01-08T12:00:00Z,2027-01-09T00:00:00Z,exact,8,8,8,12h@2027-01-09T00:00:00Z=8
-      Oban,2027-01-08T12:00:00Z,2027-01-09T00:00:00Z,exact,25,25,25,12h@2027-01-08T12:00:00Z=35 24h@2027-01-09T00:00:00Z=60
+      Leeds,2027-01-08T12:00:00Z,2027-01-09T00:00:00Z,exact,8,8,8,12h@2027-01-09T00:00:00Z=8,
+      Oban,2027-01-08T12:00:00Z,2027-01-09T00:00:00Z,exact,25,25,25,12h@2027-01-08T12:00:00Z=35 24h@2027-01-09T00:00:00Z=60,
 
       """
   })
@@ -62,8 +82,72 @@ test "reports that end between the hours only bound an hour" with scenarios {
   rows = "a,2027-01-08T00:53:00Z,1,3\na,2027-01-08T01:53:00Z,1,4\n"
   with_tool(() => {
     expect run_command("-p 1h", input: header + rows).stdout.lines()[2]
-      == "a,2027-01-08T00:00:00Z,2027-01-08T01:00:00Z,range,,0,7,1h@2027-01-08T00:53:00Z=3 1h@2027-01-08T01:53:00Z=4"
+      == "a,2027-01-08T00:00:00Z,2027-01-08T01:00:00Z,range,,0,7,1h@2027-01-08T00:53:00Z=3 1h@2027-01-08T01:53:00Z=4,"
   })
+}
+
+test "a conflict is named, and the rest of the feed is still written" with scenarios {
+  with_tool(() => {
+    expect run_command("-p 6h", input: contradictory) == CommandResult {
+      exit_code: 1,
+      stdout: contradictory_feed,
+      stderr: """
+        rainfeed: Oban, conflict 1: 6h@2027-01-08T06:00:00Z=40 (lines 2 5), 12h@2027-01-08T12:00:00Z=35 (line 3)
+        rainfeed: 2 contradictory reports were set aside
+
+        """,
+    }
+  })
+}
+
+fn rows_of(station: Str, reports: [rain.Report]) -> List<Text> {
+  reports.map(
+    report => "{station},{rain.timestamp(report.window.end)},{report.hours()},{report.amount}\n"
+  )
+}
+
+fn feed_of(rows: [Text], length: Duration) -> Text {
+  var text = List<u8>()
+  Feed(input.read_stations(header + rows.join("")), Schedule { length })
+    .write(row => text.extend(row))
+  text.utf8_lossy()
+}
+
+test "order, repeats and other stations don't change a station's periods" (seed: u32) {
+  var rng = random.new(seed)
+
+  // Mixing two different weathers gives the station conflicts.
+  rows = rows_of("a", model.long_record(seed, 60).1 + model.long_record(seed +% 1, 12).1)
+  var mixed = rows + rows.first_items(5) + rows_of("b", model.long_record(seed +% 2, 70).1)
+  rng.shuffle(edit mixed)
+  expect feed_of(mixed, 6h).lines().filter(line => not line.starts_with("b,"))
+    == feed_of(rows, 6h).lines()
+}
+
+test "each row of the feed holds the weather that was reported" (seed: u32) {
+  (hourly, reports) = model.long_record(seed, 72)
+  for length in [1, 4, 6, 24, 36] {
+    for row in csv.rows(feed_of(rows_of("a", reports), 1h * length), ',')[1..] {
+      [_, start, end, status, amount, least, most, _, conflicts] =
+        row else panic("a row has nine cells")
+      window = rain.Window { start: moment_in(start), end: moment_in(end) }
+      fell = model.observed(hourly, window)
+      expect value_in(least) <= fell and (most == "" or fell <= value_in(most))
+      expect (status == "exact") == (least == most)
+      expect amount == if least == most { least } else { "" }
+      expect conflicts == ""
+    }
+  }
+}
+
+fn moment_in(cell: Str) -> Moment { time.parse(cell) else panic("the cell isn't a time") }
+
+fn value_in(cell: Str) -> Int {
+  match cell {
+    "0" => -1
+    "T" => 0
+    else => cell.to_int() else panic("the cell isn't an amount")
+  }
 }
 
 test "bad input or options are refused before anything is written" with scenarios {

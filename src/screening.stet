@@ -5,7 +5,7 @@ import ./network { Network }
 import ./rain { Report }
 import ./solver { Solver }
 
-// Each report is either accepted or in a conflict.
+// Each report is either accepted or in at least one conflict. Both lists are in order of time.
 pub data Screening { accepted: List<Report>, conflicts: List<Conflict> = [] }
 
 // `reports` have to be in order.
@@ -15,6 +15,7 @@ pub fn screen(take reports: List<Report>) -> Screening {
 
   var suspects = rain.in_order(screening.conflicts.flat_map(found => found.reports))
   while not suspects.is_empty() { suspects = screening.remove_opponents(suspects) }
+  screening.conflicts.sort_by(found => found.reports[0].sort_key())
   screening
 }
 
