@@ -83,6 +83,28 @@ fn amount_cell(amount: rain.Amount?) -> Text {
 
 fn spaced(numbers: [Int]) -> Text { numbers.map(number => "{number}").join(" ") }
 
+// Passes `add` a row of CSV for each report of each conflict.
+pub fn Feed.write_conflicts<E>(self, add: fn([u8]) fails E) {
+  var out = csv.Writer.for_programs(',', line_ending: :lf)
+  out.write_row(["station", "conflict", "end", "hours", "amount", "lines"])
+  add(out.take_text())
+  for part in @stations {
+    for index, found in part.screening.conflicts {
+      for report in found.reports {
+        out.write_row([
+          part.station.name,
+          "{index + 1}",
+          rain.timestamp(report.window.end),
+          "{report.hours()}",
+          "{report.amount}",
+          spaced(part.lines_of(report)),
+        ])
+        add(out.take_text())
+      }
+    }
+  }
+}
+
 // A message for each conflict, which says where its reports are in the input.
 pub fn Feed.describe_conflicts(self) -> List<Text> {
   var messages = List<Text>()

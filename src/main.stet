@@ -14,10 +14,17 @@ data Options {
   period: periods.Length,  // the length of each period, such as 1h, 6h or 24h
   from: time.Timestamp?,   // when the first period starts, such as 2027-01-09T06:00:00Z
   to: time.Timestamp?,     // when the last period ends
+  out: cli.File?,          // save the feed here, in place of printing it
+  conflicts: cli.File?,    // save the groups of contradictory reports here, as CSV
 }
 
 Options is cli.Cli {
-  file as "FILE", period as "-p --period LENGTH", from as "--from TIME", to as "--to TIME"
+  file as "FILE",
+  period as "-p --period LENGTH",
+  from as "--from TIME",
+  to as "--to TIME",
+  out as "-o --out FILE",
+  conflicts as "--conflicts FILE"
 }
 
 const exit_reports_set_aside: u8 = 1
@@ -42,6 +49,25 @@ fn Options.schedule(self) -> Schedule {
   Schedule { length: @period, from, to }
 }
 
+fn Options.check_files(self) {
+  if is_one_file(@out?.path(), @file?.path()) { fail refusal("--out would overwrite the input") }
+  if is_one_file(@conflicts?.path(), @file?.path()) {
+    fail refusal("--conflicts would overwrite the input")
+  }
+
+  if is_one_file(@out?.path(), @conflicts?.path()) {
+    fail refusal("--out and --conflicts are the same file")
+  }
+}
+
+// `is_within` also compares files that don't exist yet.
+fn is_one_file(first: Path?, second: Path?) -> Bool {
+  (some(one), some(other)) = (first, second) else return false
+  (io.is_same_file(one, other) or io.is_within(one, other) and io.is_within(other, one)) catch e {
+    fail refusal("{e}")
+  }
+}
+
 fn read_feed(options: Options) -> Feed {
   schedule = options.schedule()
   bytes = io.reader_or_stdin(options.file?.path()).read_all() catch e { fail refusal("{e}") }
@@ -59,14 +85,26 @@ fn read_feed(options: Options) -> Feed {
 fn tell(message: Str) { Log.line("rainfeed: {system.unquoted_line(message)}") }
 
 fn run(options: Options) -> u8 {
+  options.check_files()
   prepared = read_feed(options)
-  io.with_stdout(add => prepared.write(add)) catch e {
-    fail Stop { exit_code: exit_output_lost, messages: ["the feed wasn't written in full: {e}"] }
+
+  // The conflicts are saved first, so that a new feed never refers to ones that weren't saved.
+  if options.conflicts is some(file) {
+    io.save_or_print(file.path(), add => prepared.write_conflicts(add)) catch e {
+      fail Stop { exit_code: exit_output_lost, messages: ["couldn't write the conflicts: {e}"] }
+    }
+  }
+
+  io.save_or_print(options.out?.path(), add => prepared.write(add)) catch e {
+    fail Stop { exit_code: exit_output_lost, messages: ["couldn't write the feed: {e}"] }
   }
 
   set_aside = prepared.set_aside_count()
   if set_aside == 0 { return 0 }
-  for message in prepared.describe_conflicts() { tell(message) }
+  if options.conflicts is none {
+    for message in prepared.describe_conflicts() { tell(message) }
+  }
+
   tell("{set_aside} contradictory reports were set aside")
   exit_reports_set_aside
 }

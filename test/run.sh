@@ -26,6 +26,18 @@ END
 expect_exit 0 "$PROGRAM" in --period 6h
 expect_text out 'Oban,2027-01-08T06:00:00Z,2027-01-08T12:00:00Z,exact,25,25,25,'
 
+cp out expected
+expect_exit 0 "$PROGRAM" -p 6h -o feed.csv --conflicts conflicts.csv in
+diff expected feed.csv
+
+ln -s in link
+expect_exit 2 "$PROGRAM" in -p 6h --out link
+expect_text err 'would overwrite the input'
+
+echo 'Oban,2027-01-08T12:00:00Z,1,90' >> in
+expect_exit 1 "$PROGRAM" -p 6h --conflicts conflicts.csv < in
+expect_text conflicts.csv 'Oban,1,2027-01-08T12:00:00Z,1,90,4'
+
 expect_exit 2 "$PROGRAM" missing --period 6h
 expect_text err 'no such file or folder'
 
