@@ -14,7 +14,17 @@ pub fn screen(take reports: List<Report>) -> Screening {
   for measure in Measure.all { screening.remove_contradictions(measure) }
 
   var suspects = rain.in_order(screening.conflicts.flat_map(found => found.reports))
-  while not suspects.is_empty() { suspects = screening.remove_opponents(suspects) }
+  while not suspects.is_empty() {
+    // One wrong report can take dozens of rounds. Most only need the reports around it, and a round
+    // over the whole record costs much more.
+    var disputed = suspects
+    while not disputed.is_empty() {
+      disputed = screening.remove_opponents(disputed, near(screening.accepted, disputed))
+    }
+
+    suspects = screening.remove_opponents(suspects, screening.accepted)
+  }
+
   screening.conflicts.sort_by(found => found.reports[0].sort_key())
   screening
 }
@@ -33,9 +43,10 @@ fn Screening.remove_contradictions(edit self, measure: Measure) {
 
 // Reports that agree among themselves may still rule out one that was set aside. Of three amounts
 // for the same hour, the third would otherwise be published only because it came last. So those
-// reports are set aside too. Returns the suspects that were ruled out, which need another look.
-fn Screening.remove_opponents(edit self, suspects: [Report]) -> List<Report> {
-  solver = Solver(@accepted, suspects.map(suspect => suspect.window))
+// reports are set aside too. `witnesses` are the accepted reports to look among. Returns the
+// suspects that were ruled out, which need another look.
+fn Screening.remove_opponents(edit self, suspects: [Report], witnesses: [Report]) -> List<Report> {
+  solver = Solver(witnesses, suspects.map(suspect => suspect.window))
   var ruled_out = List<Report>(), set_aside = Set<Report>()
   for suspect in suspects {
     estimate = solver.estimate(suspect.window)
@@ -53,6 +64,14 @@ fn Screening.remove_opponents(edit self, suspects: [Report]) -> List<Report> {
 
   @accepted.retain(report => not set_aside.has(report))
   ruled_out
+}
+
+// The reports that end within two days of a suspect. `suspects` have to be in order.
+fn near(reports: [Report], suspects: [Report]) -> List<Report> {
+  reports.filter(report => {
+    next = suspects.partition_point(suspect => suspect.window.end < report.window.end - 48h)
+    next < suspects.size and suspects[next].window.end <= report.window.end + 48h
+  })
 }
 
 fn conflict_among(reports: [Report]) -> Conflict? {

@@ -37,6 +37,20 @@ test "every hour that contradicts a dry day is set aside, and not just the first
   expect screen(rain.in_order(reports)).accepted == [dry_hour]
 }
 
+test "reports from days away can't take a side either" {
+  // Two series of daily totals, each with a 12-hour total at one end, cover the same ten days.
+  var series: List<Report> = [total(0, 12, 1), total(240, 252, 1)]
+  for day in 0..10 {
+    series.extend([total(24 * day, 24 * day + 24, 9), total(24 * day + 12, 24 * day + 36, 9)])
+  }
+
+  expect screen(rain.in_order(series)).conflicts.is_empty()
+
+  // The series imply 1 for the first 12 hours, and two other reports disagree about them.
+  disputed = series[1..] + [total(0, 12, 2), total(0, 12, 3)]
+  expect screen(rain.in_order(disputed)).accepted.is_empty()
+}
+
 test "no report is ruled out by those that are accepted" (seed: u32) {
   reports = model.small_reports(seed, errors_in_ten: 4)
   accepted = screen(reports).accepted
