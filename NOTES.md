@@ -3,7 +3,7 @@
 ## Open questions about the spec
 - **Is "no measurable rain, but perhaps a trace" exact?** A 12-hour total of 35 less a 6-hour total of 35 leaves no tenths for the other six hours, but a trace there would have changed neither report. Since the spec keeps traces distinct, that counts as two values, so the period isn't published as exact.
 - **Can traces add up to a tenth, or rounding explain a mismatch?** Here they can't. A trace has no tenths, and totals that disagree by one tenth contradict each other.
-- **Which reports are accepted when some contradict?** The spec doesn't rank reports, so nothing wins by being later, shorter or in the majority. A whole group is set aside, and so is any further group that contradicts one of its members. One wrong total can therefore cost the good reports that overlap it.
+- **Which reports are accepted when some contradict?** The spec doesn't rank reports, so nothing wins by being later, shorter or in the majority. Groups are set aside whole, in order of time, until the rest agree. So is any further group that contradicts one of their members on its own. One wrong total can therefore cost the good reports that overlap it.
 - **Does a report ever correct an earlier one?** Here it doesn't. Two amounts for the same hours are a contradiction, so replace the old line in the input.
 
 ## Rules that must always hold
@@ -14,3 +14,18 @@
 5. A report is only set aside as part of a group that can't all be true, and that needs every one of its members to be so.
 6. The feed never takes sides. It cites no report that was set aside, and rules out no single report of the input.
 7. The order of the input's lines, repeated lines and other stations' reports don't change a station's periods.
+
+## Other rules
+- One bad line makes the whole input invalid. Every bad line is named, up to the first that isn't CSV.
+- An amount above 4,294,967,295 is refused, so that sums can't overflow. No smaller number is a code for "missing".
+- Spaces around a cell are ignored. Otherwise station names have to match exactly, and the feed lists them in byte order.
+- Lines with the same station, hours, end and amount are one report.
+- A missing report tells nothing about the weather, but its station and its hours are in the feed.
+- A measured amount says nothing about traces: one may have fallen in any part of its hours.
+- Reports from outside `--from` and `--to` still narrow the bounds, and their conflicts are still listed and still give exit code 1.
+- With both `--from` and `--to`, they have to be a whole number of periods apart.
+- Periods that would reach outside the years 0 to 9999 are refused.
+- Where several sets of reports give the same bound, the feed cites just one of them, and prefers the smallest.
+- Each station's conflicts are numbered from 1 in order of time, afresh in each run.
+- The conflicts are saved before the feed, so if the feed can't be written they may be newer than it.
+- `--out` and `--conflicts` can't name the input file or each other.
