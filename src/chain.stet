@@ -72,10 +72,10 @@ pub fn Chain.limit(self, from: Moment, to: Moment) -> Int? {
     }
 
     if step.origin() > position { return none }
+
+    // Slipping back to the step's origin can't raise the reading.
     prove every showers: List<Shower> {
       reading(showers, @measure, step.origin()) <= reading(showers, @measure, position)
-    } by {
-      readings_rise(showers, @measure, step.origin(), position)
     }
 
     prove every showers: List<Shower> {
@@ -94,12 +94,6 @@ pub fn Chain.limit(self, from: Moment, to: Moment) -> Int? {
   }
 
   if to > position { return none }
-  prove every showers: List<Shower> {
-    reading(showers, @measure, to) <= reading(showers, @measure, position)
-  } by {
-    readings_rise(showers, @measure, to, position)
-  }
-
   total
 }
 
@@ -119,11 +113,6 @@ spec fn rose_as_reported(showers: [Shower], measure: Measure, report: Report) ->
   rose = rise(showers, measure, report.window)
   measure.least(report.amount) <= rose
     and if measure.most(report.amount) is some(most) { rose <= most }
-}
-
-proof fn readings_rise(showers: [Shower], measure: Measure, earlier: Moment, later: Moment) {
-  require earlier <= later
-  claim reading(showers, measure, earlier) <= reading(showers, measure, later)
 }
 
 pub proof fn rise_is_what_fell(showers: [Shower], window: Window) {

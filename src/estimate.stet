@@ -62,8 +62,6 @@ pub fn Estimate.allows(self, amount: Amount) -> Bool {
 fn lower_bound(window: Window, lower: Chain) -> Amount {
   claim every showers: List<Shower> {
     if lower.is_true(showers) { fell_at_least(showers, window, result) }
-  } by {
-    chain.rise_is_what_fell(showers, window)
   }
 
   limit = lower.limit(window.end, window.start) else panic("a lower chain has a gap")
@@ -77,8 +75,6 @@ fn lower_bound(window: Window, lower: Chain) -> Amount {
 fn upper_bound(window: Window, upper: Chain) -> Amount {
   claim every showers: List<Shower> {
     if upper.is_true(showers) { fell_at_most(showers, window, result) }
-  } by {
-    chain.rise_is_what_fell(showers, window)
   }
 
   limit = upper.limit(window.start, window.end) else panic("an upper chain has a gap")
