@@ -8,7 +8,7 @@ pub const world_hours = 5
 // In the model, a value is -1 for dry, 0 for a trace, or else a number of tenths.
 const most_reported = 3
 
-fn value_of(amount: Amount) -> Int {
+pub fn value_of(amount: Amount) -> Int {
   match amount {
     :dry => -1
     :trace => 0
