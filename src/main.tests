@@ -5,8 +5,10 @@ import server/scenarios {
   CommandResult, check_all_or_nothing, check_concurrent, read_file, run_command, start_command,
   write_file,
 }
+import ./audit { moment_in, value_in }
 import ./model
 import ./rain
+import ./runs { Run }
 
 const header = "station,end,hours,amount\n"
 const feed_header = "station,start,end,status,amount,min,max,reports,conflicts\n"
@@ -196,14 +198,57 @@ test "each row of the feed holds the weather that was reported" (seed: u32) {
   }
 }
 
-fn moment_in(cell: Str) -> Moment { time.parse(cell) else panic("the cell isn't a time") }
+// Returns the feed, once it has passed the audit.
+fn audited_feed(drawn: Run, is_honest: Bool) -> Text {
+  outcome = run_command("{drawn.arguments()} --conflicts groups", input: drawn.input())
+  conflicts = read_file("groups") else panic("the conflicts are saved")
+  set_aside = audit.check_run(drawn, outcome.stdout, conflicts)
+  if is_honest { expect set_aside == 0 }
+  expect (outcome.exit_code, outcome.stderr)
+    == if set_aside == 0 {
+      (0, "")
+    } else {
+      (1, "rainfeed: {set_aside} contradictory reports were set aside\n")
+    }
 
-fn value_in(cell: Str) -> Int {
-  match cell {
-    "0" => -1
-    "T" => 0
-    else => cell.to_int() else panic("the cell isn't an amount")
-  }
+  outcome.stdout
+}
+
+test "honest reports at any minutes give the narrowest bounds, on any schedule" (seed: u32)
+    with scenarios {
+  drawn = Run.draw(seed, errors_in_hundred: 0)
+  with_tool(() => {
+    for row in audit.read_rows(audited_feed(drawn, is_honest: true)) {
+      fell = runs.fell(drawn.weather[row.station], row.window)
+      expect row.least <= fell <= (row.most else fell)
+    }
+  })
+}
+
+test "with wrong reports too, the feed and the conflicts account for the whole input" (seed: u32)
+    with scenarios {
+  drawn = Run.draw(seed, errors_in_hundred: [5, 15, 50][Int(seed) % 3])
+  with_tool(() => { _ = audited_feed(drawn, is_honest: false) })
+}
+
+test "the drawn runs reach every status, subtraction between the hours, and conflicts"
+    with scenarios {
+  with_tool(() => {
+    var rows = List<audit.Row>()
+    for seed in 0..60 {
+      rows.append(audit.read_rows(audited_feed(Run.draw(u32(seed), 5), is_honest: false)))
+    }
+
+    expect Set.of(rows.map(row => row.status)).size == 5
+    expect rows.any(row => row.amount == 0)
+    expect rows.any(row => row.conflict_numbers.size > 1)
+    expect rows.any(
+      row => row.status == "exact"
+        and row.least > 0
+        and row.cited.size > 1
+        and row.window.start.round_down(1h) != row.window.start
+    )
+  })
 }
 
 test "bad input or options are refused before anything is written" with scenarios {
