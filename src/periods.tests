@@ -29,6 +29,15 @@ test "periods that no timestamp could show are refused" {
   ) fails OutOfRange {}
 }
 
+test "periods may reach to the very ends of the years 0 to 9999" {
+  first = Moment.from_ms(time.min_millis)
+  last = Moment.from_ms(time.max_millis) + 999us
+  whole = Window { start: first, end: last }
+  expect windows(Schedule { length: last - first, from: first }, whole) == [whole]
+  expect Schedule { length: last - first + 1us, from: first }.periods(whole) fails OutOfRange {}
+  expect Schedule { length: last - first + 1us, to: last }.periods(whole) fails OutOfRange {}
+}
+
 test "only the periods where a report starts or ends are touched" {
   periods = Periods { start: hour(0), length: 6h, count: 6 }
   expect periods.touched_by([total(-1, 0, 1), total(7, 31, 1), total(36, 37, 1)])
