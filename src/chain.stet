@@ -33,6 +33,14 @@ pub fn Step.origin(self) -> Moment {
 
 pub fn Chain.reports(self) -> List<Report> { @steps.map(step => step.report) }
 
+pub spec fn Chain.crosses(self, report: Report) -> Bool {
+  any step in @steps { step.report == report }
+}
+
+pub spec fn Chain.only_uses(self, reports: [Report]) -> Bool {
+  every step in @steps { reports.has(step.report) }
+}
+
 pub spec fn Chain.is_true(self, showers: [Shower]) -> Bool {
   every step in @steps { is_true(step.report, showers) }
 }

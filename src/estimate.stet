@@ -30,6 +30,9 @@ pub type Estimate {
 // `lower` has to lead from the window's end to its start, and `upper` from its start to its end.
 pub fn Estimate.new(window: Window, lower: Chain, upper: Chain?) -> Estimate {
   claim result.window == window
+  claim every report in result.reports {
+    lower.crosses(report) or upper is some(given) and given.crosses(report)
+  }
 
   least = lower_bound(window, lower)
   var most: Amount? = none, reports = lower.reports()

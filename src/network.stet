@@ -6,7 +6,7 @@
 // by way of earlier nodes, and one pass backward lets the later nodes in. Each takes time in
 // proportion to the length of the record, however far a chain reaches.
 import ./chain { Chain, Measure, Step }
-import ./rain { Report, Window }
+import ./rain { Report, Window, are_among }
 
 // A position in the network's list of moments.
 type Node = Size
@@ -19,7 +19,7 @@ type Column { first: Node, offset: Size }
 
 pub type Network {
   measure: Measure,
-  reports: List<Report>,
+  pub readonly reports: List<Report>,
   moments: List<Moment>,
   columns: List<Column> = [],
   routes: List<Route?> = [],
@@ -31,6 +31,8 @@ pub type Network {
 // `reports` have to be in order. `questions` are the windows that `best_chain` will be asked about,
 // though one needn't be listed if no report starts or ends inside it.
 pub fn Network.new(measure: Measure, reports: [Report], questions: [Window]) -> Network {
+  claim are_among(result.reports, reports)
+
   useful = reports.filter(
     report => measure.least(report.amount) > 0 or measure.most(report.amount) is not none
   )
@@ -163,6 +165,8 @@ pub fn Network.withdraw(edit self, report: Report) {
 
 // Makes every route the best there is. The reports mustn't contradict one another.
 pub fn Network.solve(edit self) {
+  claim @reports == old @reports
+
   if @find_contradiction() is not none { panic("the accepted reports contradict one another") }
 
   var neighbors = List<Node>()  // These are the later nodes that have routes to `node`.
@@ -182,6 +186,8 @@ pub fn Network.solve(edit self) {
 
 // After `solve`, returns the chain with the lowest limit between two moments, if there's any chain.
 pub fn Network.best_chain(self, from: Moment, to: Moment) -> Chain? {
+  claim if result is some(found) { found.only_uses(@reports) }
+
   var steps = List<Step>()
   if @nodes_for(from, to) is some((origin, target)) and (from < to or target < origin) {
     if @routes[@slot(origin, target)] is none { return none }
@@ -194,6 +200,10 @@ pub fn Network.best_chain(self, from: Moment, to: Moment) -> Chain? {
 }
 
 fn Network.add_steps(self, edit steps: List<Step>, origin: Node, target: Node) {
+  claim if every step in old steps { @reports.has(step.report) } {
+    every step in steps { @reports.has(step.report) }
+  }
+
   var legs: List<(Node, Node)> = [(origin, target)]
   while legs.pop() is some((from, to)) {
     route = @routes[@slot(from, to)] else panic("each leg of a route has a route")

@@ -60,9 +60,13 @@ pub fn Report.sort_key(self) -> (Moment, Moment, Int) {
   (@window.end, @window.start, @amount.rank())
 }
 
+pub spec fn are_among(reports: [Report], others: [Report]) -> Bool {
+  every report in reports { others.has(report) }
+}
+
 // Returns the reports in order, with each one once.
 pub fn in_order(reports: [Report]) -> List<Report> {
-  claim every report in reports { result.has(report) }
+  claim are_among(reports, result) and are_among(result, reports)
 
   var sorted = reports.sorted_by(report => report.sort_key())
   sorted.dedup()

@@ -2,14 +2,22 @@
 import ./chain { Chain, Measure }
 import ./estimate { Estimate }
 import ./network { Network }
-import ./rain { Report, Window }
+import ./rain { Report, Window, are_among }
 
-pub type Solver { tenths: Network, showers: Network }
+pub type Solver {
+  pub readonly reports: ProofOnly<List<Report>>,  // Those that it was given.
+  tenths: Network,
+  showers: Network,
+}
+  claim are_among(@tenths.reports, @reports) and are_among(@showers.reports, @reports)
 
 // `reports` have to be in order, and mustn't contradict one another. `questions` are the windows
 // that will be estimated, though one needn't be listed if no report starts or ends inside it.
 pub fn Solver.new(reports: [Report], questions: [Window]) -> Solver {
+  claim result.reports == reports
+
   Solver {
+    reports: proof_only(reports),
     tenths: solved(:tenths, reports, questions),
     showers: solved(:showers, reports, questions),
   }
@@ -22,6 +30,11 @@ fn solved(measure: Measure, reports: [Report], questions: [Window]) -> Network {
 }
 
 pub fn Solver.estimate(self, window: Window) -> Estimate {
+  claim result.window == window
+
+  // It cites no report that the solver wasn't given.
+  claim are_among(result.reports, @reports)
+
   // Any tenths at all are more than a trace, and dry weather is less than any limit in tenths.
   var lower = lower_chain(@tenths, window)
   if lower.steps.is_empty() { lower = lower_chain(@showers, window) }
