@@ -133,6 +133,9 @@ fn Network.fill_column(edit self, node: Node) {
 // Goes on with the forward pass until it finds a chain that leads from a moment back to itself with
 // a limit below zero. Withdraw one of that chain's reports before asking for the next.
 pub fn Network.find_contradiction(edit self) -> Chain? {
+  claim @reports == old @reports
+  claim if result is some(found) { found.only_uses(@reports) }
+
   while @filled < @moments.size {
     @fill_column(@filled)
     if @negative_loop(@filled) is some(found) { return found }
@@ -143,6 +146,8 @@ pub fn Network.find_contradiction(edit self) -> Chain? {
 }
 
 fn Network.negative_loop(self, node: Node) -> Chain? {
+  claim if result is some(found) { found.only_uses(@reports) }
+
   for earlier in reverse @columns[node].first..node {
     there = @routes[@slot(earlier, node)] else continue
     back = @routes[@slot(node, earlier)] else continue

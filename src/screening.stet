@@ -1,24 +1,50 @@
 // Decides which of a station's reports to accept.
 import ./chain { Measure }
-import ./conflict { Conflict }
+import ./conflict { Conflict, is_in_any }
 import ./network { Network }
-import ./rain { Report }
+import ./rain { Report, are_among }
 import ./solver { Solver }
+import ./weather { Shower, is_true }
 
-// Each report is either accepted or in at least one conflict. Both lists are in order of time.
-pub data Screening { accepted: List<Report>, conflicts: List<Conflict> = [] }
+// Both lists are in order of time.
+pub type Screening {
+  pub readonly accepted: List<Report>,
+  pub readonly conflicts: List<Conflict> = [],
+}
+  // No report is both accepted and in a conflict.
+  claim every report in @accepted { not is_in_any(report, @conflicts) }
+
+pub spec fn Screening.has(self, report: Report) -> Bool {
+  @accepted.has(report) or is_in_any(report, @conflicts)
+}
 
 // `reports` have to be in order.
 pub fn screen(take reports: List<Report>) -> Screening {
+  // Each report is accepted or in a conflict, and no other report is either.
+  claim every report: Report { result.has(report) == (old reports).has(report) }
+
+  // Reports that could all be true are all accepted.
+  claim every showers: List<Shower> {
+    if every report in old reports { is_true(report, showers) } {
+      result.conflicts.is_empty() and are_among(old reports, result.accepted)
+    }
+  }
+
   var screening = Screening { accepted: reports }
   for measure in Measure.all { screening.remove_contradictions(measure) }
 
   var suspects = rain.in_order(screening.conflicts.flat_map(found => found.reports))
   while not suspects.is_empty() {
+    invariant every report: Report { screening.has(report) == (old reports).has(report) }
+    invariant are_among(suspects, old reports)
+
     // One wrong report can take dozens of rounds. Most only need the reports around it, and a round
     // over the whole record costs much more.
     var disputed = suspects
     while not disputed.is_empty() {
+      invariant every report: Report { screening.has(report) == (old reports).has(report) }
+      invariant are_among(disputed, old reports)
+
       disputed = screening.remove_opponents(disputed, near(screening.accepted, disputed))
     }
 
@@ -30,8 +56,16 @@ pub fn screen(take reports: List<Report>) -> Screening {
 }
 
 fn Screening.remove_contradictions(edit self, measure: Measure) {
+  claim every report: Report { @has(report) == (old self).has(report) }
+
   var network = Network(measure, @accepted, []), set_aside = Set<Report>()
   while network.find_contradiction() is some(circuit) {
+    invariant are_among(network.reports, @accepted)
+    invariant every report in set_aside { @accepted.has(report) }
+    invariant every report: Report {
+      is_in_any(report, @conflicts) == (is_in_any(report, old @conflicts) or set_aside.has(report))
+    }
+
     found = without_bystanders(Conflict(circuit))
     for report in found.reports { network.withdraw(report) }
     set_aside.extend(found.reports)
@@ -46,9 +80,19 @@ fn Screening.remove_contradictions(edit self, measure: Measure) {
 // reports are set aside too. `witnesses` are the accepted reports to look among. Returns the
 // suspects that were ruled out, which need another look.
 fn Screening.remove_opponents(edit self, suspects: [Report], witnesses: [Report]) -> List<Report> {
+  proved require every report in suspects + witnesses { @has(report) }
+  claim every report: Report { @has(report) == (old self).has(report) }
+  claim are_among(result, suspects)
+
   solver = Solver(witnesses, suspects.map(suspect => suspect.window))
   var ruled_out = List<Report>(), set_aside = Set<Report>()
   for suspect in suspects {
+    invariant are_among(ruled_out, suspects)
+    invariant every report in set_aside { (old self).has(report) }
+    invariant every report: Report {
+      is_in_any(report, @conflicts) == (is_in_any(report, old @conflicts) or set_aside.has(report))
+    }
+
     estimate = solver.estimate(suspect.window)
     if estimate.allows(suspect.amount) { continue }
     ruled_out.push(suspect)
@@ -68,6 +112,8 @@ fn Screening.remove_opponents(edit self, suspects: [Report], witnesses: [Report]
 
 // The reports that end within two days of a suspect. `suspects` have to be in order.
 fn near(reports: [Report], suspects: [Report]) -> List<Report> {
+  claim are_among(result, reports)
+
   reports.filter(report => {
     next = suspects.partition_point(suspect => suspect.window.end < report.window.end - 48h)
     next < suspects.size and suspects[next].window.end <= report.window.end + 48h
@@ -75,6 +121,8 @@ fn near(reports: [Report], suspects: [Report]) -> List<Report> {
 }
 
 fn conflict_among(reports: [Report]) -> Conflict? {
+  claim if result is some(found) { are_among(found.reports, reports) }
+
   for measure in Measure.all {
     var network = Network(measure, reports, [])
     if network.find_contradiction() is some(circuit) { return Conflict(circuit) }
@@ -85,8 +133,12 @@ fn conflict_among(reports: [Report]) -> Conflict? {
 
 // Shrinks a conflict until leaving out any one report would make the others agree.
 fn without_bystanders(found: Conflict) -> Conflict {
+  claim are_among(result.reports, found.reports)
+
   var smallest = found
   for candidate in found.reports {
+    invariant are_among(smallest.reports, found.reports)
+
     if not smallest.reports.has(candidate) { continue }
     others = smallest.reports.filter(report => report != candidate)
     if conflict_among(others) is some(smaller) { smallest = smaller }
