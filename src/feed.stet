@@ -1,24 +1,33 @@
 // Puts the parts together for each station, and writes the feed as CSV.
 import csv
+import ./conflict { is_in_any }
 import ./disputes { Disputes }
 import ./estimate { Estimate }
 import ./input { Station }
 import ./periods { Periods, Schedule }
-import ./rain
+import ./rain { Report, are_among }
 import ./screening { Screening }
 import ./solver { Solver }
+import ./weather { Shower, fell_at_least, fell_at_most, is_true }
 
-pub data StationFeed { station: Station, periods: Periods, screening: Screening }
+pub type StationFeed { station: Station, periods: Periods, screening: Screening }
+  // Each of the station's reports is accepted or in a conflict, and no other report is either.
+  claim every report: Report { @screening.has(report) == @station.lines.has(report) }
 
-pub data Feed { stations: List<StationFeed> }
+pub type Feed { stations: List<StationFeed> }
 
 // A station's periods would reach outside the years that a timestamp can show.
 pub data StationOutOfRange { name: Text }
 
 // Does all that can refuse the input, so that a feed is never abandoned halfway because of it.
 pub fn Feed.new(take stations: List<Station>, schedule: Schedule) -> Feed {
+  // Every station is in the feed, with the periods that were asked for.
+  claim if succeeds { are_parts_for(result.stations, old stations, schedule) }
+
   var feeds = List<StationFeed>()
-  for station in take stations {
+  for done, station in take stations {
+    invariant are_parts_for(feeds, (old stations)[..done], schedule)
+
     covered = schedule.periods(station.extent) catch _ {
       fail StationOutOfRange { name: station.name }
     }
@@ -28,6 +37,12 @@ pub fn Feed.new(take stations: List<Station>, schedule: Schedule) -> Feed {
   }
 
   Feed { stations: feeds }
+}
+
+spec fn are_parts_for(parts: [StationFeed], stations: [Station], schedule: Schedule) -> Bool {
+  parts.size == stations.size and every index, part in parts {
+    identical(part.station, stations[index]) and part.periods.follow(schedule, part.station.extent)
+  }
 }
 
 type Status = exact | dry_or_trace | range | at_least | unknown
@@ -46,19 +61,66 @@ fn status_of(estimate: Estimate) -> Status {
 
 // Passes the feed to `add` a row at a time, since it can be much larger than the input.
 pub fn Feed.write<E>(self, add: fn([u8]) fails E) {
+  // Each station is written once, in order.
+  claim before StationFeed.write(part, _, _) {
+    @stations.get(StationFeed.write.calls.size) is some(next) and identical(part, next)
+  } except [add]
+
+  claim if succeeds { StationFeed.write.calls.size == @stations.size } except [add]
+
   var out = csv.Writer.for_programs(',', line_ending: :lf)
   out.write_row([
     "station", "start", "end", "status", "amount", "min", "max", "reports", "conflicts",
   ])
   add(out.take_text())
-  for part in @stations {
-    accepted = part.screening.accepted
-    solver = Solver(accepted, part.periods.touched_by(accepted))
-    disputed = Disputes(part.screening.conflicts)
-    for index in 0..part.periods.count {
-      window = part.periods.window(index)
-      out.write_row(cells(part.station.name, solver.estimate(window), disputed.during(window)))
-      add(out.take_text())
+  for part in @stations { part.write(edit out, add) }
+}
+
+fn StationFeed.write<E>(self, edit out: csv.Writer, add: fn([u8]) fails E) {
+  // There's a row for each period, in order, and it has the estimate for that period.
+  claim before cells(name, estimate, _) {
+    name == @station.name and @is_estimate_for(cells.calls.size, estimate)
+  } except [add]
+
+  claim before csv.Writer.write_row(_, row) { last cells returned made and row == made } except [
+    add,
+  ]
+  claim if succeeds {
+    cells.calls.size == @periods.count and csv.Writer.write_row.calls.size == @periods.count
+  } except [add]
+
+  accepted = @screening.accepted
+  solver = Solver(accepted, @periods.touched_by(accepted))
+  disputed = Disputes(@screening.conflicts)
+  for index in 0..@periods.count {
+    window = @periods.window(index)
+    out.write_row(cells(@station.name, solver.estimate(window), disputed.during(window)))
+    add(out.take_text())
+  }
+}
+
+spec fn StationFeed.is_estimate_for(self, index: Int, estimate: Estimate) -> Bool {
+  index < @periods.count
+    and estimate.window.start.micros() == @periods.boundary(index)
+    and estimate.window.end.micros() == @periods.boundary(index + 1)
+    and are_among(estimate.reports, @screening.accepted)
+}
+
+// What that means for a reader of the row.
+pub proof fn row_can_be_trusted(part: StationFeed, index: Int, estimate: Estimate) {
+  require part.is_estimate_for(index, estimate)
+
+  // It cites only reports that the station made, and none that was set aside.
+  claim every report in estimate.reports {
+    part.station.lines.has(report) and not is_in_any(report, part.screening.conflicts)
+  }
+
+  // Any weather that the accepted reports allow is within its bounds, so if it's exact then they
+  // allow no other amount.
+  claim every showers: List<Shower> {
+    if every report in part.screening.accepted { is_true(report, showers) } {
+      fell_at_least(showers, estimate.window, estimate.least)
+        and if estimate.most is some(most) { fell_at_most(showers, estimate.window, most) }
     }
   }
 }
@@ -118,12 +180,12 @@ pub fn Feed.describe_conflicts(self) -> List<Text> {
   messages
 }
 
-fn StationFeed.describe(self, report: rain.Report) -> Text {
+fn StationFeed.describe(self, report: Report) -> Text {
   lines = @lines_of(report)
   "{report} ({if lines.size == 1 { "line" } else { "lines" }} {spaced(lines)})"
 }
 
-fn StationFeed.lines_of(self, report: rain.Report) -> [Int] {
+fn StationFeed.lines_of(self, report: Report) -> [Int] {
   @station.lines.get(report) else panic("a conflict's reports come from the input")
 }
 
