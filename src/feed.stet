@@ -1,11 +1,12 @@
 // Puts the parts together for each station, and writes the feed as CSV.
 import csv
+import time
 import ./conflict { is_in_any }
 import ./disputes { Disputes }
 import ./estimate { Estimate }
 import ./input { Station }
 import ./periods { Periods, Schedule }
-import ./rain { Report, are_among }
+import ./rain { Report, are_among, stands_for }
 import ./screening { Screening }
 import ./solver { Solver }
 import ./weather { Shower, fell_at_least, fell_at_most, is_true }
@@ -49,6 +50,9 @@ type Status = exact | dry_or_trace | range | at_least | unknown
 
 fn status_of(estimate: Estimate) -> Status {
   claim (result is :exact) == (estimate.most == estimate.least)
+  claim (result is :dry_or_trace) == (estimate.least is :dry and estimate.most is some(:trace))
+  claim (result is :at_least) == (estimate.least is not :dry and estimate.most is none)
+  claim (result is :unknown) == (estimate.least is :dry and estimate.most is none)
 
   if estimate.exact() is not none { return :exact }
   match (estimate.least, estimate.most) {
@@ -126,6 +130,17 @@ pub proof fn row_can_be_trusted(part: StationFeed, index: Int, estimate: Estimat
 }
 
 fn cells(station: Str, estimate: Estimate, conflict_numbers: [Int]) -> List<Text> {
+  claim result.size == 9 and result[0] == station
+  claim time.parse(result[1]) == estimate.window.start
+  claim time.parse(result[2]) == estimate.window.end
+
+  // A row is called exact, and has an amount, just when its bounds meet.
+  claim (result[3] == "exact") == (estimate.most == estimate.least)
+  claim if result[3] == "exact" { stands_for(result[4], estimate.least) } else { result[4] == "" }
+
+  claim stands_for(result[5], estimate.least)
+  claim if estimate.most is some(most) { stands_for(result[6], most) } else { result[6] == "" }
+
   [
     station,
     rain.timestamp(estimate.window.start),

@@ -60,6 +60,12 @@ pub fn read_stations(text: Str) -> List<Station> {
 }
 
 fn Station.add(edit self, row: Row, line: Int) {
+  // A line adds its own report and loses none, and one that's missing adds nothing.
+  claim every report: Report {
+    @lines.has(report)
+      == ((old @lines).has(report) or report.window == row.window and report.amount == row.amount)
+  }
+
   @extent = Window {
     start: min(@extent.start, row.window.start),
     end: max(@extent.end, row.window.end),
@@ -89,6 +95,15 @@ fn find_column(header: [Text], name: Str) -> Size {
 }
 
 fn parse_row(cells: [Text], columns: Columns) -> Row {
+  // A report covers the hours that lead up to its end.
+  claim if succeeds {
+    time.parse(cells[columns.end].trim()) == result.window.end
+      and cells[columns.hours].trim().to_int() is some(hours)
+      and (result.window.end - result.window.start).micros() == hours * 3_600_000_000
+  }
+
+  claim if succeeds { result.amount == parse_amount(cells[columns.amount].trim()) }
+
   station = cells[columns.station].trim()
   if station.is_empty() { fail Problem.no_station }
   end = time.parse(cells[columns.end].trim()) else fail Problem.bad_end
@@ -100,6 +115,12 @@ fn parse_row(cells: [Text], columns: Columns) -> Row {
 
 // Returns none for a missing report, which says nothing about the weather.
 fn parse_amount(cell: Str) -> Amount? {
+  // A missing report is never read as an amount, and an amount is read as what it says.
+  claim (cell == "" or cell == "M") == (succeeds and result is none)
+  claim if succeeds and result is some(amount) {
+    rain.stands_for(cell, amount) and amount.tenths() <= 4_294_967_295
+  }
+
   if cell is "" | "M" { return none }
   if cell == "T" { return :trace }
   digits = cell.trim_prefix("-")

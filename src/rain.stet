@@ -28,8 +28,24 @@ pub fn Amount.rank(self) -> Int {
   }
 }
 
+// What an amount's text means, in the input and in the feed. No text stands for two amounts.
+pub spec fn stands_for(text: Str, amount: Amount) -> Bool {
+  match amount {
+    :dry => text.to_int() == 0
+    :trace => text == "T"
+    :measured(tenths) => text.to_int() == tenths
+  }
+}
+
+pub proof fn amounts_are_kept_distinct(text: Str, one: Amount, other: Amount) {
+  claim if stands_for(text, one) and stands_for(text, other) { one == other }
+  claim not stands_for("", one) and not stands_for("M", one)
+}
+
 pub Amount is Shown {
   fn text(self) -> Text {
+    claim stands_for(result, self)
+
     if self is :trace { "T" } else { "{@tenths()}" }
   }
 }
@@ -47,7 +63,12 @@ pub fn has_timestamp(moment: Moment) -> Bool { time.min_millis <= moment.ms() <=
 pub fn timestamp(moment: Moment) -> Text {
   require has_timestamp(moment)
 
-  "{time.Timestamp.of(moment)}"
+  claim time.parse(result) == moment
+
+  stamp = time.Timestamp.of(moment)
+  text = "{stamp}"
+  prove time.Timestamp.parse(text) == stamp
+  text
 }
 
 // A report is cited by its contents, so that the feed can be checked without the input.
