@@ -88,8 +88,22 @@ pub spec fn are_among(reports: [Report], others: [Report]) -> Bool {
 // Returns the reports in order, with each one once.
 pub fn in_order(reports: [Report]) -> List<Report> {
   claim are_among(reports, result) and are_among(result, reports)
+  claim result.strictly_sorted((one, other) => one.sort_key() < other.sort_key())
 
   var sorted = reports.sorted_by(report => report.sort_key())
   sorted.dedup()
   sorted
+}
+
+// Neither the order of the reports nor their repeats make any difference.
+pub proof fn order_and_repeats_are_forgotten(reports: List<Report>, others: List<Report>) {
+  require are_among(reports, others), are_among(others, reports)
+
+  claim in_order(reports) == in_order(others)
+
+  same_members_sorted(
+    in_order(reports),
+    in_order(others),
+    (one, other) => one.sort_key() < other.sort_key(),
+  )
 }
