@@ -2,7 +2,7 @@
 import csv
 import time
 import ./conflict { is_in_any }
-import ./disputes { Disputes }
+import ./disputes { Disputes, are_conflicts_during }
 import ./estimate { Estimate }
 import ./input { Station }
 import ./periods { Periods, Schedule }
@@ -82,8 +82,10 @@ pub fn Feed.write<E>(self, add: fn([u8]) fails E) {
 
 fn StationFeed.write<E>(self, edit out: csv.Writer, add: fn([u8]) fails E) {
   // There's a row for each period, in order, and it has the estimate for that period.
-  claim before cells(name, estimate, _) {
-    name == @station.name and @is_estimate_for(cells.calls.size, estimate)
+  claim before cells(name, estimate, conflict_numbers) {
+    name == @station.name
+      and @is_estimate_for(cells.calls.size, estimate)
+      and are_conflicts_during(conflict_numbers, @screening.conflicts, estimate.window)
   } except [add]
 
   claim before csv.Writer.write_row(_, row) { last cells returned made and row == made } except [
