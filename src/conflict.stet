@@ -4,6 +4,8 @@ import ./rain { Report }
 import ./weather { Shower, is_true }
 
 pub type Conflict { pub readonly reports: List<Report> }
+  claim not @reports.is_empty()
+
   // There's no weather that they're all true of.
   claim every showers: List<Shower> {
     any report in @reports { not is_true(report, showers) }

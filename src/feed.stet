@@ -206,6 +206,12 @@ fn StationFeed.lines_of(self, report: Report) -> [Int] {
   @station.lines.get(report) else panic("a conflict's reports come from the input")
 }
 
+pub spec fn Feed.has_conflicts(self) -> Bool {
+  any part in @stations { not part.screening.conflicts.is_empty() }
+}
+
 pub fn Feed.set_aside_count(self) -> Int {
-  @stations.sum(part => part.station.lines.size - part.screening.accepted.size)
+  claim (result != 0) == @has_conflicts()
+
+  @stations.sum(part => part.screening.set_aside().size)
 }

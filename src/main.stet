@@ -85,6 +85,20 @@ fn read_feed(options: Options) -> Feed {
 fn tell(message: Str) { Log.line("rainfeed: {system.unquoted_line(message)}") }
 
 fn run(options: Options) -> u8 {
+  // Nothing is written until the options and all of the input have passed.
+  claim before io.save_or_print(_, _) { Options.check_files returned _ and read_feed returned _ }
+  claim never uses files except [files.read, io.save_or_print]
+
+  // The exit code is 0 or 1 only if all was written, and 1 just when there were conflicts.
+  claim if succeeds {
+    io.save_or_print never failed
+      and io.save_or_print.calls.size == if options.conflicts is none { 1 } else { 2 }
+  }
+
+  claim if succeeds {
+    last read_feed returned prepared and result == if prepared.has_conflicts() { 1 } else { 0 }
+  }
+
   options.check_files()
   prepared = read_feed(options)
 

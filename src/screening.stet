@@ -18,6 +18,15 @@ pub spec fn Screening.has(self, report: Report) -> Bool {
   @accepted.has(report) or is_in_any(report, @conflicts)
 }
 
+// The reports that are in any conflict, in order.
+pub fn Screening.set_aside(self) -> List<Report> {
+  claim every report: Report { result.has(report) == is_in_any(report, @conflicts) }
+  claim result.is_empty() == @conflicts.is_empty()
+
+  prove if @conflicts.first() is some(found) { is_in_any(found.reports[0], @conflicts) }
+  rain.in_order(@conflicts.flat_map(found => found.reports))
+}
+
 // `reports` have to be in order.
 pub fn screen(take reports: List<Report>) -> Screening {
   // Each report is accepted or in a conflict, and no other report is either.
@@ -33,7 +42,7 @@ pub fn screen(take reports: List<Report>) -> Screening {
   var screening = Screening { accepted: reports }
   for measure in Measure.all { screening.remove_contradictions(measure) }
 
-  var suspects = rain.in_order(screening.conflicts.flat_map(found => found.reports))
+  var suspects = screening.set_aside()
   while not suspects.is_empty() {
     invariant every report: Report { screening.has(report) == (old reports).has(report) }
     invariant are_among(suspects, old reports)
