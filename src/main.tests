@@ -8,7 +8,7 @@ import server/scenarios {
 import ./audit { moment_in, value_in }
 import ./model
 import ./rain
-import ./runs { Run }
+import ./runs { Habit, Run }
 
 const header = "station,end,hours,amount\n"
 const feed_header = "station,start,end,status,amount,min,max,reports,conflicts\n"
@@ -214,9 +214,11 @@ fn audited_feed(drawn: Run, is_honest: Bool) -> Text {
   outcome.stdout
 }
 
-test "honest reports at any minutes give the narrowest bounds, on any schedule" (seed: u32)
-    with scenarios {
-  drawn = Run.draw(seed, errors_in_hundred: 0)
+test "honest reports at any minutes give the narrowest bounds, on any schedule" (
+  seed: u32,
+  habit: Habit,
+) with scenarios {
+  drawn = Run.draw(seed, habit, errors_in_hundred: 0)
   with_tool(() => {
     for row in audit.read_rows(audited_feed(drawn, is_honest: true)) {
       fell = runs.fell(drawn.weather[row.station], row.window)
@@ -225,9 +227,11 @@ test "honest reports at any minutes give the narrowest bounds, on any schedule" 
   })
 }
 
-test "with wrong reports too, the feed and the conflicts account for the whole input" (seed: u32)
-    with scenarios {
-  drawn = Run.draw(seed, errors_in_hundred: [5, 15, 50][Int(seed) % 3])
+test "with wrong reports too, the feed and the conflicts account for the whole input" (
+  seed: u32,
+  habit: Habit,
+) with scenarios {
+  drawn = Run.draw(seed, habit, errors_in_hundred: [2, 5, 15, 50][Int(seed) % 4])
   with_tool(() => { _ = audited_feed(drawn, is_honest: false) })
 }
 
@@ -236,7 +240,7 @@ test "the drawn runs reach every status, subtraction between the hours, and conf
   with_tool(() => {
     var rows = List<audit.Row>()
     for seed in 0..60 {
-      rows.append(audit.read_rows(audited_feed(Run.draw(u32(seed), 5), is_honest: false)))
+      rows.append(audit.read_rows(audited_feed(Run.draw(u32(seed), :sparse, 5), is_honest: false)))
     }
 
     expect Set.of(rows.map(row => row.status)).size == 5

@@ -17,15 +17,16 @@ pub data Run {
 }
 
 // About `errors_in_hundred` in a hundred of its reports are made up.
-pub fn Run.draw(seed: u32, errors_in_hundred: Int) -> Run {
+pub fn Run.draw(seed: u32, habit: Habit, errors_in_hundred: Int) -> Run {
   var rng = random.new(seed), weather = Map<Text, List<Shower>>(), lines = List<Line>()
 
   // Times before 1970 are negative, and so round the other way.
   origin = Moment.epoch() + 24h * pick(edit rng, [-400, -1, 20_826])
   hour_count = pick(edit rng, [8, 30, 30, 60])
-  for station in ["b", "Z", "a, \"north\"\nÅs"].first_items(1 + rng.below(3)) {
+  station_count = if habit is :busy { 1 } else { rng.between(1, 3) }
+  for station in ["b", "Z", "a, \"north\"\nÅs"].first_items(station_count) {
     showers = draw_showers(edit rng, origin, hour_count)
-    for window in draw_windows(edit rng, origin, hour_count) {
+    for window in draw_windows(edit rng, habit, origin, hour_count) {
       var value = fell(showers, window)
       if rng.below(100) < errors_in_hundred { value = max(value + rng.between(-3, 3), -1) }
       amount = if rng.below(10) == 0 { none } else { some(model.amount_of(value)) }
@@ -37,7 +38,7 @@ pub fn Run.draw(seed: u32, errors_in_hundred: Int) -> Run {
 
   rng.shuffle(edit lines)
   length = 1m * pick(edit rng, [45, 60, 60, 90, 180, 360, 427, 720, 1440, 2160])
-  start = origin + 1h * rng.between(-4, hour_count) + 1m * draw_minute(edit rng)
+  start = origin + 1h * rng.between(-4, hour_count) + draw_offset(edit rng)
   from = if rng.below(2) == 0 { some(start) } else { none }
   to = if rng.below(2) == 0 { some(start + length * rng.between(1, 12)) } else { none }
   Run { weather, lines, length, from, to }
@@ -45,26 +46,35 @@ pub fn Run.draw(seed: u32, errors_in_hundred: Int) -> Run {
 
 fn pick(edit rng: Rng, choices: [Int]) -> Int { choices[rng.below(choices.size)] }
 
-// Most of these are shared, so that reports, periods and showers often meet at their edges.
-fn draw_minute(edit rng: Rng) -> Int {
-  any_minute = rng.below(60)
-  pick(edit rng, [0, 0, 0, 30, 53, any_minute])
+// How long after the hour something happens. Most of these are shared, so that reports, periods and
+// showers often meet at their edges, or miss by the least that they can.
+fn draw_offset(edit rng: Rng) -> Duration {
+  offsets = [0m, 0m, 0m, 0m, 30m, 53m, 1us, 1m * rng.below(60)]
+  offsets[rng.below(offsets.size)]
 }
 
 fn draw_showers(edit rng: Rng, origin: Moment, hour_count: Int) -> List<Shower> {
   heaviest = pick(edit rng, [0, 1, 3, 40])
   List.filled_by(rng.below(pick(edit rng, [3, 10, hour_count])), _ => Shower {
-    at: origin + 1h * rng.below(hour_count) + 1m * draw_minute(edit rng),
+    at: origin + 1h * rng.below(hour_count) + draw_offset(edit rng),
     tenths: rng.between(0, heaviest),
   })
 }
 
-// A station's totals end at one of two minutes past the hour, often on a six-hour schedule.
-fn draw_windows(edit rng: Rng, origin: Moment, hour_count: Int) -> List<Window> {
-  minutes = [draw_minute(edit rng), draw_minute(edit rng)]
-  step = pick(edit rng, [1, 6])
-  List.filled_by(rng.below(30), _ => {
-    end = origin + 1h * rng.between(1, hour_count).round_up(step) + 1m * pick(edit rng, minutes)
+// How often a station reports.
+pub type Habit = sparse | busy
+
+fn draw_windows(edit rng: Rng, habit: Habit, origin: Moment, hour_count: Int) -> List<Window> {
+  // A sparse station keeps to two times past the hour, often on a six-hour schedule. A busy one has
+  // dozens of totals that overlap at once.
+  (count, step, offsets) = match habit {
+    :sparse =>
+      (rng.below(30), pick(edit rng, [1, 6]), List.filled_by(2, _ => draw_offset(edit rng)))
+    :busy => (rng.between(40, 90), 1, List.filled_by(3, index => 20m * index))
+  }
+
+  List.filled_by(count, _ => {
+    end = origin + 1h * rng.between(1, hour_count).round_up(step) + offsets[rng.below(offsets.size)]
     Window { start: end - 1h * pick(edit rng, [1, 1, 6, 6, 12, 24]), end }
   })
 }
@@ -77,8 +87,8 @@ pub fn fell(showers: [Shower], window: Window) -> Int {
 
 pub fn Run.arguments(self) -> Text {
   var arguments = "--period {@length / 1m}m"
-  if @from is some(from) { arguments.add(" --from {time.format(from)}") }
-  if @to is some(to) { arguments.add(" --to {time.format(to)}") }
+  if @from is some(from) { arguments.add(" --from {time.Timestamp.of(from)}") }
+  if @to is some(to) { arguments.add(" --to {time.Timestamp.of(to)}") }
   arguments
 }
 
@@ -94,7 +104,7 @@ pub fn Run.input(self) -> Text {
     }
 
     name = line.station.replace("\"", "\"\"")
-    text.add("\"{name}\",{time.format(line.window.end)},{hours},{amount}\n")
+    text.add("\"{name}\",{time.Timestamp.of(line.window.end)},{hours},{amount}\n")
   }
 
   text
