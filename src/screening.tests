@@ -1,6 +1,7 @@
 import random
 import ./model
-import ./samples { total, trace_in }
+import ./plain
+import ./samples { hour, total, trace_in }
 
 fn groups(reports: [Report]) -> List<List<Report>> {
   screen(rain.in_order(reports)).conflicts.map(found => found.reports)
@@ -29,6 +30,19 @@ test "traces don't add up to a tenth" {
 
 test "none of three amounts for the same hours wins" {
   expect screen([total(0, 6, 5), total(0, 6, 7), total(0, 6, 9)]).accepted.is_empty()
+
+  // A report that's already set aside isn't named again for each one that it contradicts.
+  expect groups([total(0, 6, 5), total(0, 6, 7), total(0, 6, 9)]).size == 2
+}
+
+test "two amounts for one day conflict, however many reports lie within it" {
+  day = [total(0, 24, 50), total(0, 24, 51)]
+  within = List.filled_by(60, index => {
+    start = hour(2) + 7m * index
+    Report { window: rain.Window { start, end: start + 1h }, amount: :dry }
+  })
+
+  expect groups(day + within) == [day]
 }
 
 test "every hour that contradicts a dry day is set aside, and not just the first" {
@@ -49,6 +63,22 @@ test "reports from days away can't take a side either" {
   // The series imply 1 for the first 12 hours, and two other reports disagree about them.
   disputed = series[1..] + [total(0, 12, 2), total(0, 12, 3)]
   expect screen(rain.in_order(disputed)).accepted.is_empty()
+}
+
+test "nor can a second series from days away, once the first is set aside" {
+  disputed = [total(0, 12, 2), total(0, 12, 3)]
+  var reports = copy disputed[..]
+
+  // Each of these series implies 1 for the first 12 hours, with no report of the other.
+  for length in [24, 25] {
+    reports.push(total(10 * length, 10 * length + 12, 1))
+    for start in 0..10 * length by length {
+      reports.extend([total(start, start + length, 9), total(start + 12, start + length + 12, 9)])
+    }
+  }
+
+  accepted = screen(rain.in_order(reports)).accepted
+  for report in disputed { expect plain.can_all_be_true(accepted + [report]) }
 }
 
 test "no report is ruled out by those that are accepted" (seed: u32) {
