@@ -99,6 +99,7 @@ fn parse_row(cells: [Text], columns: Columns) -> Row {
   claim if succeeds {
     time.parse(cells[columns.end].trim()) == result.window.end
       and cells[columns.hours].trim().to_int() is some(hours)
+      and hours is 1 | 6 | 12 | 24
       and (result.window.end - result.window.start).micros() == hours * 3_600_000_000
   }
 

@@ -59,6 +59,19 @@ test "each kind of bad row is refused" {
   expect complaints_about(header + bad.row) == ["line 2: {bad.problem.message}"]
 }
 
+test "a total is for 1, 6, 12 or 24 hours, and no other number" {
+  accepted = List
+    .filled_by(200, index => index - 24)
+    .filter(hours => complaints_about(header + "a,2027-01-09T06:00:00Z,{hours},1").is_empty())
+  expect accepted == [1, 6, 12, 24]
+}
+
+test "no amount up to the limit is refused, or taken as a code for missing" {
+  tenths = each(1, 99, 999, 9_999, 99_999, 4_294_967_295)
+  expect reports_in(header + "a,2027-01-09T06:00:00Z,6,{tenths}")
+    == ["a 6h@2027-01-09T06:00:00Z={tenths}"]
+}
+
 test "every bad line is named, up to one that isn't CSV" {
   rows = "a,x,6,1\na,2027-01-09T06:00:00Z,6,1\na,2027-01-09T06:00:00Z,5,1\n\"a\n"
   expect complaints_about(header + rows).map(message => message.first_bytes(6))

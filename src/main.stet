@@ -33,6 +33,7 @@ const exit_output_lost: u8 = 3
 
 // Why the run has to stop, in words for the user.
 type Stop { exit_code: u8, messages: List<Text> }
+  claim @exit_code >= 2  // 0 and 1 both tell the caller that there's a new feed.
 
 fn refusal(message: Str) -> Stop { Stop { exit_code: exit_refused, messages: [message] } }
 

@@ -9,6 +9,7 @@ import ./audit { moment_in, value_in }
 import ./model
 import ./rain
 import ./runs { Habit, Run }
+import ./samples
 
 const header = "station,end,hours,amount\n"
 const feed_header = "station,start,end,status,amount,min,max,reports,conflicts\n"
@@ -105,6 +106,26 @@ test "a conflict is named, and the rest of the feed is still written" with scena
   })
 }
 
+test "every conflict is listed, with numbers that start again for each station" with scenarios {
+  rows = """
+    b,2027-01-08T01:00:00Z,1,T
+    b,2027-01-08T01:00:00Z,1,0
+    a,2027-01-09T01:00:00Z,1,3
+    a,2027-01-09T01:00:00Z,1,4
+    a,2027-01-08T01:00:00Z,1,1
+    a,2027-01-08T01:00:00Z,1,2
+    """
+  with_tool(() => {
+    expect run_command("-p 24h", input: header + rows).stderr == """
+      rainfeed: a, conflict 1: 1h@2027-01-08T01:00:00Z=1 (line 6), 1h@2027-01-08T01:00:00Z=2 (line 7)
+      rainfeed: a, conflict 2: 1h@2027-01-09T01:00:00Z=3 (line 4), 1h@2027-01-09T01:00:00Z=4 (line 5)
+      rainfeed: b, conflict 1: 1h@2027-01-08T01:00:00Z=0 (line 3), 1h@2027-01-08T01:00:00Z=T (line 2)
+      rainfeed: 6 contradictory reports were set aside
+
+      """
+  })
+}
+
 const conflicts_header = "station,conflict,end,hours,amount,lines\n"
 
 test "the feed and the conflicts can be saved, and a clean run clears old conflicts"
@@ -143,6 +164,7 @@ test "a run that fails leaves the published feed alone" with scenarios {
     write_file("feed", "published")
     expect run_command("-p 6h -o feed", input: "nonsense").exit_code == 2
     expect run_command("in -p 6h -o feed --conflicts nowhere/groups").exit_code == 3
+    expect run_command("in -p 6h -o nowhere/feed").exit_code == 3
     expect read_file("feed") == "published"
   })
 }
@@ -180,6 +202,13 @@ test "order, repeats and other stations don't change a station's periods" (seed:
   rng.shuffle(edit mixed)
   expect feed_of(mixed, 6h).lines().filter(line => not line.starts_with("b,"))
     == feed_of(rows, 6h).lines()
+}
+
+test "a week of the largest hourly totals adds up exactly, and cites every one" {
+  reports = List.filled_by(168, hour => samples.total(hour, hour + 1, 4_294_967_295))
+  [row] = audit.read_rows(feed_of(rows_of("a", reports), 168h)) else panic("there's one period")
+  expect row.amount == 168 * 4_294_967_295
+  expect row.cited == reports
 }
 
 test "each row of the feed holds the weather that was reported" (seed: u32) {
