@@ -45,16 +45,7 @@ pub fn Disputes.new(conflicts: [Conflict]) -> Disputes {
 
   var entries = List<Entry>()
   for index, found in conflicts {
-    invariant are_entries_for(entries, conflicts[..index])
-
-    for done, report in found.reports {
-      invariant every entry: Entry {
-        entries.has(entry)
-          == (is_entry_for(entry, conflicts[..index])
-            or entry.number == index + 1
-              and any added in found.reports[..done] { added.window == entry.window })
-      }
-
+    for report in found.reports {
       entries.push(Entry { window: report.window, number: index + 1 })
     }
   }

@@ -26,9 +26,7 @@ pub fn Feed.new(take stations: List<Station>, schedule: Schedule) -> Feed {
   claim if succeeds { are_parts_for(result.stations, old stations, schedule) }
 
   var feeds = List<StationFeed>()
-  for done, station in take stations {
-    invariant are_parts_for(feeds, (old stations)[..done], schedule)
-
+  for station in take stations {
     covered = schedule.periods(station.extent) catch _ {
       fail StationOutOfRange { name: station.name }
     }

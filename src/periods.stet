@@ -60,19 +60,7 @@ pub fn Schedule.periods(self, extent: Window) -> Periods {
   spec step = @length.micros()
   prove (start.micros() - boundary.micros()) % step == 0
   prove (end.micros() - boundary.micros()) % step == 0
-  proof multiples_are_whole_steps_apart(
-    start.micros() - boundary.micros(),
-    end.micros() - boundary.micros(),
-    step,
-  )
-  prove start.micros() + step * ((end - start) / @length) == end.micros()
   Periods { start, length: @length, count: (end - start) / @length }
-}
-
-proof fn multiples_are_whole_steps_apart(low: Int, high: Int, step: Int) {
-  require step > 0, low % step == 0, high % step == 0
-
-  claim low + step * ((high - low) / step) == high
 }
 
 pub fn Periods.window(self, index: Size) -> Window {

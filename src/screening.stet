@@ -23,7 +23,6 @@ pub fn Screening.set_aside(self) -> List<Report> {
   claim every report: Report { result.has(report) == is_in_any(report, @conflicts) }
   claim result.is_empty() == @conflicts.is_empty()
 
-  prove if @conflicts.first() is some(found) { is_in_any(found.reports[0], @conflicts) }
   rain.in_order(@conflicts.flat_map(found => found.reports))
 }
 
@@ -45,13 +44,11 @@ pub fn screen(take reports: List<Report>) -> Screening {
   var suspects = screening.set_aside()
   while not suspects.is_empty() {
     invariant every report: Report { screening.has(report) == (old reports).has(report) }
-    invariant are_among(suspects, old reports)
 
     // One wrong report can take dozens of rounds. Most only need the reports around it, and a round
     // over the whole record costs much more.
     var disputed = suspects
     while not disputed.is_empty() {
-      invariant every report: Report { screening.has(report) == (old reports).has(report) }
       invariant are_among(disputed, old reports)
 
       disputed = screening.remove_opponents(disputed, near(screening.accepted, disputed))
@@ -69,8 +66,7 @@ fn Screening.remove_contradictions(edit self, measure: Measure) {
 
   var network = Network(measure, @accepted, []), set_aside = Set<Report>()
   while network.find_contradiction() is some(circuit) {
-    invariant are_among(network.reports, @accepted)
-    invariant every report in set_aside { @accepted.has(report) }
+    // What leaves the accepted reports at the end is just what the new conflicts hold.
     invariant every report: Report {
       is_in_any(report, @conflicts) == (is_in_any(report, old @conflicts) or set_aside.has(report))
     }
@@ -96,7 +92,6 @@ fn Screening.remove_opponents(edit self, suspects: [Report], witnesses: [Report]
   solver = Solver(witnesses, suspects.map(suspect => suspect.window))
   var ruled_out = List<Report>(), set_aside = Set<Report>()
   for suspect in suspects {
-    invariant are_among(ruled_out, suspects)
     invariant every report in set_aside { (old self).has(report) }
     invariant every report: Report {
       is_in_any(report, @conflicts) == (is_in_any(report, old @conflicts) or set_aside.has(report))
@@ -146,8 +141,6 @@ fn without_bystanders(found: Conflict) -> Conflict {
 
   var smallest = found
   for candidate in found.reports {
-    invariant are_among(smallest.reports, found.reports)
-
     if not smallest.reports.has(candidate) { continue }
     others = smallest.reports.filter(report => report != candidate)
     if conflict_among(others) is some(smaller) { smallest = smaller }
