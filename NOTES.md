@@ -14,11 +14,14 @@
 5. A report is only set aside as part of a group that can't all be true, and that needs every one of its members to be so.
 6. The feed never takes sides. It cites no report that was set aside, and rules out no single report of the input.
 7. The order of the input's lines, repeated lines and other stations' reports don't change a station's periods.
+8. Every report of the input is either accepted or in a conflict, and never both. The accepted reports agree, and a period cites only its own station's.
+9. A station's periods have one length and follow one another with no gap, and each has one row.
 
 ## Other rules
 - One bad line makes the whole input invalid. Every bad line is named, up to the first that isn't CSV.
 - An amount above 4,294,967,295 is refused, so that sums can't overflow. No smaller number is a code for "missing".
 - Spaces around a cell are ignored. Otherwise station names have to match exactly, and the feed lists them in byte order.
+- Times are kept to the microsecond, and finer digits are dropped. A leap second counts as the second after it.
 - Lines with the same station, hours, end and amount are one report.
 - A missing report tells nothing about the weather, but its station and its hours are in the feed.
 - A measured amount says nothing about traces: one may have fallen in any part of its hours.

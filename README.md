@@ -64,17 +64,43 @@ Ranges in neighboring periods depend on one another, so adding them up gives loo
 `reports` lists the reports that the bounds follow from, each as `HOURSh@END=AMOUNT`. `conflicts` lists the numbers of the station's conflicts that overlap the period. A conflict is a group of reports that can't all be true, though they could be without any one of them. None of its reports is used. A report that's in several conflicts is the first one to check.
 
 ## What's proved and what's tested
-Proved, for every input and any weather:
+### Proved
+These hold for every input and any weather. They start from each station's reports as they were read, and end at a row's cells, before those are written as CSV. src/weather.stet defines what it means for a report to be true.
+
+Bounds:
 - If the reports cited for a period are true, the amount that fell is within its bounds, and an exact amount is the one that fell. That includes telling a trace from dry weather.
+- A row cites only that station's accepted reports, and never one that was invented or set aside. So the accepted reports allow no amount outside its bounds, and no other amount if it's exact.
 - A period has an upper bound only if its cited reports cover every moment of it.
-- The reports of a conflict can't all be true.
 
-The search for those reports isn't proved. Each chain of reports that it proposes is checked on every run, by the proved code that works out the bound or the conflict from it. A bad chain would stop the program. src/weather.stet defines what it means for a report to be true.
+Conflicts:
+- Each of a station's reports is either accepted or in a conflict, and never both. A conflict holds no other reports.
+- The reports of a conflict can't all be true. So if a station's reports could all be true, all are accepted.
+- A row has the numbers of just the conflicts that overlap its period.
 
-Only tested:
-- Bounds are the narrowest possible, so every amount that can be exact is. Every contradiction is found, no conflict has a needless member, only accepted reports are cited, and they rule out no report of the input. These are compared with a model that tries every weather over five hours, and with plain checks over several days.
-- Reading the input, dividing time into periods, writing the CSV, and getting the same feed for any order of lines.
+Periods and rows:
+- A station's periods have the length that was asked for, and follow one another with no gap. They start at `--from` and end at `--to`, or else are the fewest that reach as far as its lines do.
+- Every station gets one row for each of its periods, in order, with the estimate for that period.
+- A row's `start`, `end`, `min` and `max` read back as the estimate's own. It's called `exact`, and has an `amount`, just when its bounds meet.
+
+Reading and writing:
+- A line that's read gives the end, the hours and the amount that its cells say. `M` or an empty cell is never read as an amount.
+- No output is written until the options and the whole input have passed. A run that writes its output exits with 1 if there were conflicts, and with 0 if there were none.
+
+### Checked on every run
+The search for the best reports isn't proved. Each chain of reports that it proposes is checked by the proved code that works out the bound or the conflict from it, and a bad chain would stop the program. Nothing proves that it never stops that way, or that the search ends.
+
+### Only tested
+A search that found nothing would keep every proved rule, so these matter as much:
+- Bounds are the narrowest possible, so every amount that can be exact is.
+- Every contradiction is found, so the accepted reports agree. No conflict has a needless member, and the accepted reports rule out no report of the input.
+- Passing the options on, splitting the input into lines and cells, gathering the lines by station, and finding how far they reach.
+- The text of the `reports` and `conflicts` cells and of the statuses other than `exact`, the list of conflicts, and writing the CSV.
+- The feed is the same for any order of lines, repeats or other stations. Of that, it's proved only that sorting a station's reports forgets their order and repeats.
 - A saved feed is the old one or the new one after a crash, a power cut or two runs at once.
+
+The main test draws whole runs (src/runs.tests), with reports at odd times, wrong and missing reports, periods such as 90 minutes, and `--from` and `--to` anywhere. src/audit.tests then reads what was printed. It checks that the accepted reports allow each bound, that the `reports` cell alone rules out anything beyond it, and that the conflicts keep the rules above. It judges by src/plain.tests, which shares nothing with the search, and is itself compared with trying every weather over five hours.
+
+Drawn records last up to five days. test/large.py runs up to 30 years through the built program, but only checks that the bounds hold the real weather, that most periods are exact, that each conflict has a wrong report, and that nothing set aside is cited.
 
 ## Size
 The input is held in memory. A year of reports from 1,000 stations, 11 million lines, took 25 s and 1.9 GB. Time grows in proportion to the length of the record, but with the square of two things:
