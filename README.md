@@ -84,7 +84,7 @@ Periods and rows:
 
 Reading and writing:
 - A line that's read gives the end, the hours and the amount that its cells say. `M` or an empty cell is never read as an amount.
-- No output is written until the options and the whole input have passed. A run that writes its output exits with 1 if there were conflicts, and with 0 if there were none.
+- Nothing is saved, or printed to standard output, until the options and the whole input have passed. A run that writes its output exits with 1 if there were conflicts, and with 0 if there were none.
 
 ### Checked on every run
 The search for the best reports isn't proved. Each chain of reports that it proposes is checked by the proved code that works out the bound or the conflict from it, and a bad chain would stop the program. Nothing proves that it never stops that way, or that the search ends.
@@ -93,7 +93,7 @@ The search for the best reports isn't proved. Each chain of reports that it prop
 A search that found nothing would keep every proved rule, so these matter as much:
 - Bounds are the narrowest possible, so every amount that can be exact is.
 - Every contradiction is found, so the accepted reports agree. No conflict has a needless member, and the accepted reports rule out no report of the input.
-- Passing the options on, splitting the input into lines and cells, gathering the lines by station, and finding how far they reach.
+- Passing the options in and the exit code out, splitting the input into lines and cells, gathering the lines by station, and finding how far they reach.
 - The text of the `reports` and `conflicts` cells and of the statuses other than `exact`, the list of conflicts, and writing the CSV.
 - The feed is the same for any order of lines, repeats or other stations. Of that, it's proved only that sorting a station's reports forgets their order and repeats.
 - A saved feed is the old one or the new one after a crash, a power cut or two runs at once.

@@ -89,6 +89,7 @@ fn run(options: Options) -> u8 {
   // Nothing is written until the options and all of the input have passed.
   claim before io.save_or_print(_, _) { Options.check_files returned _ and read_feed returned _ }
   claim never uses files except [files.read, io.save_or_print]
+  claim never uses Stdout except [io.save_or_print]
 
   // The exit code is 0 or 1 only if all was written, and 1 just when there were conflicts.
   claim if succeeds {
