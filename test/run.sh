@@ -34,6 +34,17 @@ ln -s in link
 expect_exit 2 "$PROGRAM" in -p 6h --out link
 expect_text err 'would overwrite the input'
 
+expect_exit 2 "$PROGRAM" -p 6h --out in < in
+expect_text err '--out would overwrite the input'
+
+# expect_exit sends standard output to the file out.
+expect_exit 2 "$PROGRAM" in -p 6h --conflicts out
+expect_text err '--conflicts and standard output are the same file'
+
+ln -s new link-to-new
+expect_exit 2 "$PROGRAM" in -p 6h --out link-to-new --conflicts new
+expect_text err '--out and --conflicts are the same file'
+
 echo 'Oban,2027-01-08T12:00:00Z,1,90' >> in
 expect_exit 1 "$PROGRAM" -p 6h --conflicts conflicts.csv < in
 expect_text conflicts.csv 'Oban,1,2027-01-08T12:00:00Z,1,90,4'
