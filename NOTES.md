@@ -31,4 +31,4 @@
 - Where several sets of reports give the same bound, the feed cites just one of them, and prefers the smallest.
 - Each station's conflicts are numbered from 1 in order of time, afresh in each run.
 - The conflicts are saved before the feed, so if the feed can't be written they may be newer than it.
-- `--out` and `--conflicts` can't name the input file or each other.
+- The input, the feed and the conflicts have to be three different files, even where a link or a redirection of standard input or output leads to them.

@@ -1,5 +1,6 @@
 // The command: it reads its arguments and the reports, and writes the feed.
 import cli
+import file_details
 import io
 import system
 import time
@@ -50,21 +51,43 @@ fn Options.schedule(self) -> Schedule {
   Schedule { length: @period, from, to }
 }
 
+// Refuses a run in which the input, the feed and the conflicts aren't three different files.
 fn Options.check_files(self) {
-  if is_one_file(@out?.path(), @file?.path()) { fail refusal("--out would overwrite the input") }
-  if is_one_file(@conflicts?.path(), @file?.path()) {
+  input_file = @file?.path() else redirection("/dev/stdin")
+  feed_file = @out?.path() else redirection("/dev/stdout")
+  conflicts_file = @conflicts?.path()
+  feed_name = if @out is none { "standard output" } else { "--out" }
+
+  if is_one_file(feed_file, input_file) { fail refusal("{feed_name} would overwrite the input") }
+  if is_one_file(conflicts_file, input_file) {
     fail refusal("--conflicts would overwrite the input")
   }
 
-  if is_one_file(@out?.path(), @conflicts?.path()) {
-    fail refusal("--out and --conflicts are the same file")
+  if is_one_file(feed_file, conflicts_file) or is_one_new_file(@out?.path(), conflicts_file) {
+    fail refusal("{feed_name} and --conflicts are the same file")
   }
 }
 
-// `is_within` also compares files that don't exist yet.
+// Returns a standard stream's path if it leads to a regular file, since a terminal or a pipe has
+// nothing to overwrite. Failing to look is no reason to refuse a run: the stream may still work.
+fn redirection(stream: Path) -> Path? {
+  found = try (io.stat(stream) catch _ { none })
+  if found.kind is :file { stream } else { none }
+}
+
 fn is_one_file(first: Path?, second: Path?) -> Bool {
   (some(one), some(other)) = (first, second) else return false
-  (io.is_same_file(one, other) or io.is_within(one, other) and io.is_within(other, one)) catch e {
+  io.is_same_file(one, other) catch e { fail refusal("{e}") }
+}
+
+// Whether two saves would make the same file. A save follows a link, even one that leads nowhere.
+fn is_one_new_file(first: Path?, second: Path?) -> Bool {
+  (some(one), some(other)) = (first, second) else return false
+  {
+    if io.stat(one) is not none or io.stat(other) is not none { return false }
+    (here, there) = (file_details.resolve_link(one), file_details.resolve_link(other))
+    io.is_within(here, there) and io.is_within(there, here)
+  } catch e {
     fail refusal("{e}")
   }
 }

@@ -39,11 +39,16 @@ expect_text err '--out would overwrite the input'
 
 # expect_exit sends standard output to the file out.
 expect_exit 2 "$PROGRAM" in -p 6h --conflicts out
-expect_text err '--conflicts and standard output are the same file'
+expect_text err 'standard output and --conflicts are the same file'
 
 ln -s new link-to-new
 expect_exit 2 "$PROGRAM" in -p 6h --out link-to-new --conflicts new
 expect_text err '--out and --conflicts are the same file'
+
+# Pipes that have names, as a shell's <(command) and >(command) do, aren't the same as any file.
+cat in | expect_exit 0 "$PROGRAM" /dev/fd/3 -p 6h 3<&0
+diff expected out
+cat in | "$PROGRAM" /dev/fd/3 -p 6h --out /dev/fd/4 --conflicts groups 3<&0 4>&1 | diff expected -
 
 echo 'Oban,2027-01-08T12:00:00Z,1,90' >> in
 expect_exit 1 "$PROGRAM" -p 6h --conflicts conflicts.csv < in
