@@ -36,6 +36,11 @@ test "columns are found by name, whatever else a spreadsheet adds" {
   expect reports_in(text) == ["Ås, Norway 1h@2027-01-09T06:53:00Z=7"]
 }
 
+test "other columns are ignored even if they share a name" {
+  text = "station,end,hours,flag,amount,flag\na,2027-01-09T06:00:00Z,6,ok,7,ok\n"
+  expect reports_in(text) == ["a 6h@2027-01-09T06:00:00Z=7"]
+}
+
 test "the same report under another offset is a repeat" {
   rows = "a,2027-01-09T06:00:00Z,6,4\n\na,2027-01-09T01:00:00-05:00,6,4\n"
   expect read_stations(header + rows)[0].lines.values() == [[2, 4]]
