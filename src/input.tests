@@ -1,3 +1,5 @@
+import random
+
 const header = "station,end,hours,amount\n"
 
 fn reports_in(text: Str) -> List<Text> {
@@ -39,6 +41,26 @@ test "columns are found by name, whatever else a spreadsheet adds" {
 test "other columns are ignored even if they share a name" {
   text = "station,end,hours,flag,amount,flag\na,2027-01-09T06:00:00Z,6,ok,7,ok\n"
   expect reports_in(text) == ["a 6h@2027-01-09T06:00:00Z=7"]
+}
+
+test "no order of columns and no other columns change what's read" (seed: u32) {
+  var rng = random.new(seed)
+  var columns: List<(Text, Text)> = [
+    ("station", "a"),
+    ("end", "2027-01-09T06:00:00Z"),
+    ("hours", "6"),
+    ("amount", "12"),
+  ]
+  names = ["flag", " flag", "", "Amount", "hours2", "\"end,\""]
+  cells = ["", "1", "-1", "T", "\"a,\nb\""]
+  for _ in 0..rng.below(8) {
+    columns.push((names[rng.below(names.size)], cells[rng.below(cells.size)]))
+  }
+
+  rng.shuffle(edit columns)
+  text =
+    columns.map(column => column.0).join(",") + "\n" + columns.map(column => column.1).join(",")
+  expect reports_in(text) == ["a 6h@2027-01-09T06:00:00Z=12"]
 }
 
 test "the same report under another offset is a repeat" {
