@@ -11,20 +11,21 @@ pub data Station {
   lines: Map<Report, List<Int>> = Map(),
 }
 
-pub table Problem | message: Str {
-  no_station      | "the station is blank"
-  bad_end         | "the end must be a time with an offset, such as 2027-01-09T06:00:00Z"
-  bad_hours       | "the hours must be 1, 6, 12 or 24"
-  bad_amount      | "the amount must be whole tenths of a millimeter, T for a trace or M for missing"
-  negative_amount | "the amount can't be negative"
-  huge_amount     | "the amount is too large"
+pub table Problem  | message: Str {
+  wrong_cell_count | "a row has a different number of cells than the header"
+  no_station       | "the station is blank"
+  bad_end          | "the end must be a time with an offset, such as 2027-01-09T06:00:00Z"
+  bad_hours        | "the hours must be 1, 6, 12 or 24"
+  bad_amount       | "the amount must be whole tenths of a millimeter, T for a trace or M for missing"
+  negative_amount  | "the amount can't be negative"
+  huge_amount      | "the amount is too large"
 }
 
 // Says what's wrong with each bad line.
 pub data InvalidInput { messages: List<Text> }
 
-// Where each column is in a row.
-type Columns { station: Size, end: Size, hours: Size, amount: Size }
+// How many cells a row has, and where each column is among them.
+type Columns { count: Size, station: Size, end: Size, hours: Size, amount: Size }
 
 // A line of the input. Its amount is none if the report is missing.
 type Row { station: Text, window: Window, amount: Amount? }
@@ -33,8 +34,9 @@ type Row { station: Text, window: Window, amount: Amount? }
 pub fn read_stations(text: Str) -> List<Station> {
   var stations = Map<Text, Station>(), messages = List<Text>()
   {
-    var reader = csv.named_reader(text, ',')
-    columns = find_columns(reader.names)
+    // `csv.named_reader` would refuse two other columns with the same name.
+    var reader = csv.reader(text, ',')
+    columns = find_columns(if reader.next() { reader.row } else { [] })
     while reader.next() {
       row = parse_row(reader.row, columns) catch problem {
         messages.push("line {reader.line}: {problem.message}")
@@ -78,6 +80,7 @@ fn Station.add(edit self, row: Row, line: Int) {
 
 fn find_columns(header: [Text]) -> Columns {
   Columns {
+    count: header.size,
     station: find_column(header, "station"),
     end: find_column(header, "end"),
     hours: find_column(header, "hours"),
@@ -105,6 +108,7 @@ fn parse_row(cells: [Text], columns: Columns) -> Row {
 
   claim if succeeds { result.amount == parse_amount(cells[columns.amount].trim()) }
 
+  if cells.size != columns.count { fail Problem.wrong_cell_count }
   station = cells[columns.station].trim()
   if station.is_empty() { fail Problem.no_station }
   end = time.parse(cells[columns.end].trim()) else fail Problem.bad_end

@@ -69,6 +69,8 @@ test "the same report under another offset is a repeat" {
 }
 
 table BadRow     | row: Str                                        | problem: Problem {
+  too_few_cells  | "a,2027-01-09T06:00:00Z,6"                      | :wrong_cell_count
+  decimal_comma  | "a,2027-01-09T06:00:00Z,6,1,5"                  | :wrong_cell_count
   blank_station  | " ,2027-01-09T06:00:00Z,6,1"                    | :no_station
   no_offset      | "a,2027-01-09T06:00:00,6,1"                     | :bad_end
   no_such_day    | "a,2027-02-30T06:00:00Z,6,1"                    | :bad_end
@@ -105,11 +107,18 @@ test "every bad line is named, up to one that isn't CSV" {
     == ["line 2", "line 4", "line 5"]
 }
 
+test "a line with too few cells doesn't hide the bad lines after it" {
+  expect complaints_about(header + "a,6,1\na,x,6,1\n").map(message => message.first_bytes(6))
+    == ["line 2", "line 3"]
+}
+
 test "the header has to name each column once" {
   expect complaints_about("") == ["the header has no column named station"]
   expect complaints_about("station,end,hours\n") == ["the header has no column named amount"]
   expect complaints_about("station,end, end,hours,amount\n")
     == ["the header has two columns named end"]
+  expect complaints_about("station,end,hours,amount,amount\n")
+    == ["the header has two columns named amount"]
   expect reports_in(header).is_empty()
 }
 
