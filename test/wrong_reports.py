@@ -8,7 +8,7 @@ from itertools import accumulate
 
 
 def reports(minutes, lengths, days, error_rate):
-    """Renews a total of each length every few minutes. The weather is the same at any error rate."""
+    """Renews a total of each length every few minutes. The error rate doesn't change the rain."""
     weather, errors = random.Random(1), random.Random(2)
     per_hour = 60 // minutes
     fell, is_wet = [], False
@@ -27,9 +27,23 @@ def reports(minutes, lengths, days, error_rate):
     return "\n".join(lines)
 
 
-def run(text):
+def cpu_seconds(text, exit_code):
     arguments = [os.environ["PROGRAM"], "-p", "1h", "--conflicts", "groups.csv"]
-    return subprocess.run(arguments, input=text, text=True, capture_output=True, timeout=60)
+    before = os.times().children_user
+    run = subprocess.run(arguments, input=text, text=True, capture_output=True, timeout=60)
+    assert run.returncode == exit_code, run.stderr
+    return os.times().children_user - before
 
 
-assert run(reports(minutes=10, lengths=[1, 6, 12, 24], days=30, error_rate=0.001)).returncode == 1
+# Setting reports aside may take a few times as long as the feed does, however many totals overlap.
+for station in [
+    dict(minutes=60, lengths=[24], days=1500),
+    dict(minutes=60, lengths=[1, 6, 12, 24], days=365),
+    dict(minutes=20, lengths=[6, 24], days=60),
+    dict(minutes=15, lengths=[24], days=30),
+    dict(minutes=10, lengths=[1, 6, 12, 24], days=30),
+]:
+    honest = cpu_seconds(reports(**station, error_rate=0), exit_code=0)
+    for error_rate in 0.001, 0.01, 0.1:
+        taken = cpu_seconds(reports(**station, error_rate=error_rate), exit_code=1)
+        assert taken < 10 * honest + 1, (station, error_rate, taken, honest)
