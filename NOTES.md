@@ -29,6 +29,7 @@
 - With both `--from` and `--to`, they have to be a whole number of periods apart.
 - Periods that would reach outside the years 0 to 9999 are refused.
 - Where several sets of reports give the same bound, the feed cites just one of them, and prefers the smallest.
+- Where several groups contradict a report that's been set aside, small ones near it are set aside first. That tends to leave more reports accepted, but not always the most possible.
 - Each station's conflicts are numbered from 1 in order of time, afresh in each run.
 - The conflicts are saved before the feed, so if the feed can't be written they may be newer than it.
 - The input, the feed and the conflicts have to be three different files, even where a link or a redirection of standard input or output leads to them.

@@ -104,5 +104,5 @@ Drawn records last up to five days. test/large.py runs up to 30 years through th
 
 ## Size
 The input is held in memory. A year of reports from 1,000 stations, 11 million lines, took 25 s and 1.9 GB. Time grows in proportion to the length of the record, but with the square of two things:
-- How many totals overlap at once. A month of 24-hour totals renewed every five minutes took 12 s.
+- How many totals overlap at once. A month of 24-hour totals renewed every five minutes took 12 s, or 20 s with one in a thousand wrong. Three days of them, renewed every minute, took two minutes.
 - The size of one conflict. One with 7,300 reports took 10 s.

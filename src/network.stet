@@ -36,12 +36,7 @@ pub fn Network.new(measure: Measure, reports: [Report], questions: [Window]) -> 
   useful = reports.filter(
     report => measure.least(report.amount) > 0 or measure.most(report.amount) is not none
   )
-  var moments = List<Moment>()
-  for report in useful { moments.extend([report.window.start, report.window.end]) }
-  moments.sort_by_int(moment => moment.micros())
-  moments.dedup()
-
-  var network = Network { measure, reports: useful, moments }
+  var network = Network { measure, reports: useful, moments: rain.moments_of(useful) }
   network.lay_out(questions)
   network
 }

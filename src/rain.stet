@@ -81,6 +81,15 @@ pub fn Report.sort_key(self) -> (Moment, Moment, Int) {
   (@window.end, @window.start, @amount.rank())
 }
 
+// The moments at which the reports start and end, in order and with each one once.
+pub fn moments_of(reports: [Report]) -> List<Moment> {
+  var moments = List<Moment>()
+  for report in reports { moments.extend([report.window.start, report.window.end]) }
+  moments.sort_by_int(moment => moment.micros())
+  moments.dedup()
+  moments
+}
+
 pub spec fn are_among(reports: [Report], others: [Report]) -> Bool {
   every report in reports { others.has(report) }
 }

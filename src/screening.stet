@@ -2,6 +2,7 @@
 import ./chain { Measure }
 import ./conflict { Conflict, is_in_any }
 import ./network { Network }
+import ./opposition
 import ./rain { Report, are_among }
 import ./solver { Solver }
 import ./weather { Shower, is_true }
@@ -41,20 +42,26 @@ pub fn screen(take reports: List<Report>) -> Screening {
   var screening = Screening { accepted: reports }
   for measure in Measure.all { screening.remove_contradictions(measure) }
 
-  var suspects = screening.set_aside()
+  // One wrong report can take hundreds of rounds. Most only need the reports around it, so the
+  // search only reaches further for a suspect that the whole record still rules out.
+  var suspects = screening.set_aside(), reach = 48h
   while not suspects.is_empty() {
     invariant every report: Report { screening.has(report) == (old reports).has(report) }
+    invariant are_among(suspects, old reports)
 
-    // One wrong report can take dozens of rounds. Most only need the reports around it, and a round
-    // over the whole record costs much more.
     var disputed = suspects
     while not disputed.is_empty() {
       invariant are_among(disputed, old reports)
 
-      disputed = screening.remove_opponents(disputed, near(screening.accepted, disputed))
+      disputed = screening.remove_opponents(disputed, reach)
     }
 
-    suspects = screening.remove_opponents(suspects, screening.accepted)
+    suspects = ruled_out(suspects, screening.accepted)
+    if suspects.any(suspect => near(screening.accepted, suspect, reach) == screening.accepted) {
+      panic("a suspect is ruled out by reports that were all searched")
+    }
+
+    reach *= 4
   }
 
   screening.conflicts.sort_by(found => found.reports[0].sort_key())
@@ -82,46 +89,47 @@ fn Screening.remove_contradictions(edit self, measure: Measure) {
 
 // Reports that agree among themselves may still rule out one that was set aside. Of three amounts
 // for the same hour, the third would otherwise be published only because it came last. So those
-// reports are set aside too. `witnesses` are the accepted reports to look among. Returns the
-// suspects that were ruled out, which need another look.
-fn Screening.remove_opponents(edit self, suspects: [Report], witnesses: [Report]) -> List<Report> {
-  proved require every report in suspects + witnesses { @has(report) }
+// reports are set aside too, one group for each suspect. Returns the suspects that were ruled out,
+// which need another look.
+fn Screening.remove_opponents(edit self, suspects: [Report], reach: Duration) -> List<Report> {
+  proved require every report in suspects { @has(report) }
   claim every report: Report { @has(report) == (old self).has(report) }
   claim are_among(result, suspects)
 
-  solver = Solver(witnesses, suspects.map(suspect => suspect.window))
-  var ruled_out = List<Report>(), set_aside = Set<Report>()
+  var opposed = List<Report>(), set_aside = Set<Report>()
   for suspect in suspects {
     invariant every report in set_aside { (old self).has(report) }
     invariant every report: Report {
       is_in_any(report, @conflicts) == (is_in_any(report, old @conflicts) or set_aside.has(report))
     }
 
-    estimate = solver.estimate(suspect.window)
-    if estimate.allows(suspect.amount) { continue }
-    ruled_out.push(suspect)
-
-    // The solver doesn't know what this round has set aside, so that may have settled it already.
-    if estimate.reports.any(report => set_aside.has(report)) { continue }
-    clash = conflict_among(rain.in_order(estimate.reports + [suspect]))
-      else panic("an amount outside a window's bounds contradicts the reports behind them")
-    found = without_bystanders(clash)
+    witnesses = near(@accepted, suspect, reach).filter(report => not set_aside.has(report))
+    circuit = opposition.circuit_through(suspect, witnesses) else continue
+    opposed.push(suspect)
+    found = without_bystanders(Conflict(circuit))
     set_aside.extend(found.reports)
     @conflicts.push(found)
   }
 
   @accepted.retain(report => not set_aside.has(report))
-  ruled_out
+  opposed
 }
 
-// The reports that end within two days of a suspect. `suspects` have to be in order.
-fn near(reports: [Report], suspects: [Report]) -> List<Report> {
+// The reports that end within `reach` of the suspect's end. `reports` have to be in order.
+fn near(reports: [Report], suspect: Report, reach: Duration) -> [Report] {
   claim are_among(result, reports)
 
-  reports.filter(report => {
-    next = suspects.partition_point(suspect => suspect.window.end < report.window.end - 48h)
-    next < suspects.size and suspects[next].window.end <= report.window.end + 48h
-  })
+  first = reports.partition_point(report => report.window.end < suspect.window.end - reach)
+  last = reports.partition_point(report => report.window.end <= suspect.window.end + reach)
+  reports[first..last]
+}
+
+// The suspects whose amounts are outside the bounds that the accepted reports give.
+fn ruled_out(suspects: [Report], accepted: [Report]) -> List<Report> {
+  claim are_among(result, suspects)
+
+  solver = Solver(accepted, suspects.map(suspect => suspect.window))
+  suspects.filter(suspect => not solver.estimate(suspect.window).allows(suspect.amount))
 }
 
 fn conflict_among(reports: [Report]) -> Conflict? {

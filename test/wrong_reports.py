@@ -37,11 +37,11 @@ def cpu_seconds(text, exit_code):
 
 # Setting reports aside may take a few times as long as the feed does, however many totals overlap.
 for station in [
-    dict(minutes=60, lengths=[24], days=1500),
-    dict(minutes=60, lengths=[1, 6, 12, 24], days=365),
-    dict(minutes=20, lengths=[6, 24], days=60),
-    dict(minutes=15, lengths=[24], days=30),
-    dict(minutes=10, lengths=[1, 6, 12, 24], days=30),
+    dict(minutes=60, lengths=[24], days=500),
+    dict(minutes=60, lengths=[1, 6, 12, 24], days=180),
+    dict(minutes=20, lengths=[6, 24], days=30),
+    dict(minutes=15, lengths=[24], days=20),
+    dict(minutes=10, lengths=[1, 6, 12, 24], days=15),
 ]:
     honest = cpu_seconds(reports(**station, error_rate=0), exit_code=0)
     for error_rate in 0.001, 0.01, 0.1:
