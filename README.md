@@ -39,7 +39,7 @@ With no file, it reads standard input.
 | `-o`, `--out FILE` | Saves the feed, all or nothing, in place of printing it. |
 | `--conflicts FILE` | Saves the conflicts as CSV, in place of listing them on standard error. There's a row for each report of each conflict, with its lines in the input. |
 
-It exits with 0 if every report was accepted, and **1 if the feed was written but some reports were set aside**. It exits with 2 for bad input or options, when nothing is written, and 3 if writing failed.
+It exits with 0 if every report was accepted, and **1 if the feed was written but some reports were set aside**. It exits with 2 for bad input or options, when nothing is written, and 3 if writing failed. If the reader of a pipe goes away, as `head` does, it ends quietly with 141.
 
 ## The input
 It's CSV in UTF-8, with these columns in any order. Other columns are ignored.
@@ -93,16 +93,18 @@ The search for the best reports isn't proved. Each chain of reports that it prop
 A search that found nothing would keep every proved rule, so these matter as much:
 - Bounds are the narrowest possible, so every amount that can be exact is.
 - Every contradiction is found, so the accepted reports agree. No conflict has a needless member, and the accepted reports rule out no report of the input.
-- Passing the options in and the exit code out, splitting the input into lines and cells, gathering the lines by station, and finding how far they reach.
+- Good input and options are accepted, and each output goes where it was asked for. No output overwrites the input or the other output (test/files.py).
+- Passing the options in and the exit code out, splitting the input into lines and cells, finding the columns by name, gathering the lines by station, and finding how far they reach.
 - The text of the `reports` and `conflicts` cells and of the statuses other than `exact`, the list of conflicts, and writing the CSV.
 - The feed is the same for any order of lines, repeats or other stations. Of that, it's proved only that sorting a station's reports forgets their order and repeats.
 - A saved feed is the old one or the new one after a crash, a power cut or two runs at once.
 
 The main test draws whole runs (src/runs.tests), with reports at odd times, wrong and missing reports, periods such as 90 minutes, and `--from` and `--to` anywhere. src/audit.tests then reads what was printed. It checks that the accepted reports allow each bound, that the `reports` cell alone rules out anything beyond it, and that the conflicts keep the rules above. It judges by src/plain.tests, which shares nothing with the search, and is itself compared with trying every weather over five hours.
 
-Drawn records last up to five days. test/large.py runs up to 30 years through the built program, but only checks that the bounds hold the real weather, that most periods are exact, that each conflict has a wrong report, and that nothing set aside is cited.
+Drawn records last up to five days. test/large.py runs up to 30 years through the built program, but only checks that the bounds hold the real weather, that most periods are exact, that each conflict has a wrong report, and that nothing set aside is cited. test/wrong_reports.py checks that wrong reports don't slow a busy station down by much.
 
 ## Size
-The input is held in memory. A year of reports from 1,000 stations, 11 million lines, took 25 s and 1.9 GB. Time grows in proportion to the length of the record, but with the square of two things:
+The input is held in memory. A year of reports from 1,000 stations, 11 million lines, took 25 s and 1.9 GB. Time grows in proportion to the length of the record, but with the square of three things:
 - How many totals overlap at once. A month of 24-hour totals renewed every five minutes took 12 s, or 20 s with one in a thousand wrong. Three days of them, renewed every minute, took two minutes.
 - The size of one conflict. One with 7,300 reports took 10 s.
+- How far a subtraction has to reach, since each row cites all of it. From 12-hour totals every six hours and a single 6-hour total, 400 days of unbroken rain gave a feed of 37 MB. Dry spells keep real ones shorter.
