@@ -1,25 +1,36 @@
 # Notes
 
 ## Open questions about the spec
-- **Is "no measurable rain, but perhaps a trace" exact?** A 12-hour total of 35 less a 6-hour total of 35 leaves no tenths for the other six hours, but a trace there would have changed neither report. Since the spec keeps traces distinct, that counts as two values, so the period isn't published as exact.
-- **Can traces add up to a tenth, or rounding explain a mismatch?** Here they can't. A trace has no tenths, and totals that disagree by one tenth contradict each other. For a made-up station that rounded each total by itself, that set aside a fifth of the reports. Allowing for rounding would keep them, but turn most exact subtractions into ranges.
-- **Which reports are accepted when some contradict?** The spec doesn't rank reports, so nothing wins by being later, shorter or in the majority. Groups are set aside whole, in order of time, until the rest agree. So is any further group that contradicts one of their members on its own. One wrong total can therefore cost the good reports that overlap it.
-- **Does a report ever correct an earlier one?** Here it doesn't. Two amounts for the same hours are a contradiction, so replace the old line in the input.
-- **Will people open the feed in a spreadsheet?** Here it's written for programs, with station names as they were given, so a spreadsheet would run a name such as `=1+1` as a formula. If the names aren't trusted, such names could be refused, or marked with a `'` that programs would then see too.
-- **Are the feed and the conflicts published as a pair?** Here each is saved by itself, the conflicts first. After a failed save, a crash or two runs at once, the feed's conflict numbers can point to the wrong groups or to none, until the next run. Keeping them in step would take one folder that's replaced whole.
-- **Can the input arrive cut short?** Here its last line needn't end in a line break, so `125` cut to `1` is published as exactly 1. Requiring the line break would catch that, but refuse some files that were written by hand.
-- **Do times finer than a microsecond, or leap seconds, matter?** Here finer digits are dropped, and a leap second counts as the second after it. Two totals whose ends differ by only that are for the same hours, and conflict unless their amounts match. Such times could be refused instead.
+None.
 
 ## Rules that must always hold
-1. If the reports that a period cites are true, the rain that really fell is within its published bounds. So a long total is never spread over its hours.
-2. A period is exact when the accepted reports allow a single value, and only then. Other bounds are as narrow as those reports allow.
+1. If the reports that a period cites are true, the rain that really fell is within its published bounds, once it's rounded if the station rounds. So a long total is never spread over its hours.
+2. A period is exact when the accepted reports allow a single value, and only then. Other bounds are as narrow as those reports allow, however many are added or subtracted.
 3. Time that no report covers is never taken for dry: a period with any such time has no upper bound.
-4. A trace is never published as dry or as a measured amount, and no amount is negative.
-5. A report is only set aside as part of a group that can't all be true, and that needs every one of its members to be so.
+4. A period that had a trace is never published as dry or as a measured amount, and no amount is negative.
+5. A report is only set aside as part of a group that can't all be true, and that needs every one of its members to be so. So none is set aside if a station's reports all come from one real rainfall.
 6. The feed never takes sides. It cites no report that was set aside, and rules out no single report of the input.
-7. The order of the input's lines, repeated lines and other stations' reports don't change a station's periods.
+7. The order of the input's lines, repeated lines, other stations' reports and whether those stations round don't change a station's periods or conflicts.
 8. Every report of the input is either accepted or in a conflict, and never both. The accepted reports agree, and a period cites only its own station's.
 9. A station's periods have one length and follow one another with no gap, and each has one row.
+
+## Stations that round
+- `--rounded` says that every station rounds, and `--rounded-stations` that the listed ones do. Giving both is refused.
+- There, rain falls in any fraction of a tenth. `0` is none at all, `T` is some but less than half a tenth, and N is at least N − ½ and less than N + ½. Reports contradict one another only if no rainfall fits them all.
+- A period's amount is its rain, rounded once in that way. A period with just the hours of an accepted report is exact, and cites that report alone.
+- Any other period cites the fewest reports that give the narrowest limits on its rain before rounding. Fewer might give the same bounds after rounding.
+- Their reports are cited with `~` in place of `=`, in the feed and on standard error.
+- The list is read by the input's rules. So an empty line is skipped, but a name of only spaces is a bad line. A listed station that isn't in the input has no rows.
+
+## Settled by the owner
+- "No measurable rain, but perhaps a trace" is two values, so it isn't exact.
+- At a station that doesn't round, traces never add up to a tenth, and totals that disagree by one tenth contradict each other.
+- No report wins by being later, shorter or in the majority. Groups are set aside whole, in order of time, until the rest agree. So is any further group that contradicts one of their members on its own.
+- A report never corrects an earlier one. Two amounts for the same hours are a contradiction, so replace the old line in the input.
+- Station names are written as they were given, even one that a spreadsheet would run as a formula.
+- The feed and the conflicts are each saved by itself, the conflicts first.
+- The input's last line needn't end in a line break.
+- Digits finer than a microsecond are dropped, and a leap second counts as the second after it.
 
 ## Other rules
 - One bad line makes the whole input invalid. Every bad line is named, up to the first that isn't CSV.
@@ -35,4 +46,4 @@
 - Where several sets of reports give the same bound, the feed cites just one of them, and prefers the smallest.
 - Where several groups contradict a report that's been set aside, small ones near it are set aside first. That tends to leave more reports accepted, but not always the most possible.
 - Each station's conflicts are numbered from 1 in order of time, afresh in each run.
-- The input, the feed and the conflicts have to be three different files, even where a link or a redirection of standard input or output leads to them.
+- The input, the feed and the conflicts have to be three different files, even where a link or a redirection of standard input or output leads to them. Neither output can be the list of stations that round.
