@@ -63,6 +63,12 @@ Ranges in neighboring periods depend on one another, so adding them up gives loo
 
 `reports` lists the reports that the bounds follow from, each as `HOURSh@END=AMOUNT`. `conflicts` lists the numbers of the station's conflicts that overlap the period. A conflict is a group of reports that can't all be true, though they could be without any one of them. None of its reports is used. A report that's in several conflicts is the first one to check.
 
+## Take care
+- **A spreadsheet may run a station's name.** Names are written as they were given, so `=1+1` becomes a formula, as can a name that starts with `+`, `-` or `@`. If you don't trust the names, import the feed and the conflicts as text.
+- **The feed and the conflicts can get out of step.** Each is saved by itself, the conflicts first. After a failed save, a crash or two runs at once, the feed's conflict numbers can point to the wrong groups or to none, until the next run.
+- **A last line that's cut short can go unnoticed.** It needn't end in a line break, so `125` cut to `1` is published as exactly 1. Make sure that a file is whole before you pass it in.
+- **Times are kept only to the microsecond.** Finer digits are dropped, and a leap second counts as the second after it. Two totals whose ends differ by only that are for the same hours, and conflict unless their amounts match.
+
 ## What's proved and what's tested
 ### Proved
 These hold for every input and any weather. They start from each station's reports as they were read, and end at a row's cells, before those are written as CSV. src/weather.stet defines what it means for a report to be true.
