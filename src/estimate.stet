@@ -2,7 +2,7 @@
 // those here, so a mistake in the search can't publish a wrong one.
 import ./chain { Chain }
 import ./rain { Amount, Report, Window }
-import ./weather { Shower, fell_at_least, fell_at_most, is_during, is_true }
+import ./weather { Weather, fell_at_least, fell_at_most, is_during, is_true }
 
 pub type Estimate {
   pub readonly window: Window,
@@ -11,10 +11,10 @@ pub type Estimate {
   pub readonly reports: List<Report>,
 }
   // Whatever the weather was, if these reports are true of it then so are the bounds.
-  claim every showers: List<Shower> {
-    if every report in @reports { is_true(report, showers) } {
-      fell_at_least(showers, @window, @least)
-        and if @most is some(most) { fell_at_most(showers, @window, most) }
+  claim every weather: Weather {
+    if every report in @reports { is_true(report, :whole, weather) } {
+      fell_at_least(weather, :whole, @window, @least)
+        and if @most is some(most) { fell_at_most(weather, :whole, @window, most) }
     }
   }
 
@@ -47,9 +47,9 @@ pub fn Estimate.new(window: Window, lower: Chain, upper: Chain?) -> Estimate {
 // The one amount that the window can have had, if there is just one.
 pub fn Estimate.exact(self) -> Amount? {
   claim if result is some(amount) {
-    every showers: List<Shower> {
-      if every report in @reports { is_true(report, showers) } {
-        is_true(Report { window: @window, amount }, showers)
+    every weather: Weather {
+      if every report in @reports { is_true(report, :whole, weather) } {
+        is_true(Report { window: @window, amount }, :whole, weather)
       }
     }
   }
@@ -63,26 +63,27 @@ pub fn Estimate.allows(self, amount: Amount) -> Bool {
 }
 
 fn lower_bound(window: Window, lower: Chain) -> Amount {
-  claim every showers: List<Shower> {
-    if lower.is_true(showers) { fell_at_least(showers, window, result) }
+  claim every weather: Weather {
+    if lower.is_true(weather) { fell_at_least(weather, :whole, window, result) }
   }
 
   limit = lower.limit(window.end, window.start) else panic("a lower chain has a gap")
-  if limit >= 0 { return :dry }
+  if not limit.is_negative() { return :dry }
   match lower.measure {
-    :tenths => :measured(-limit)
+    :tenths => :measured(-limit.total)
     :showers => :trace
+    :half_tenths => panic("rounded totals have no estimates yet")
   }
 }
 
 fn upper_bound(window: Window, upper: Chain) -> Amount {
-  claim every showers: List<Shower> {
-    if upper.is_true(showers) { fell_at_most(showers, window, result) }
+  claim every weather: Weather {
+    if upper.is_true(weather) { fell_at_most(weather, :whole, window, result) }
   }
 
   limit = upper.limit(window.start, window.end) else panic("an upper chain has a gap")
-  match (upper.measure, limit) {
-    (:tenths, 1..) => :measured(limit)
+  match (upper.measure, limit.total) {
+    (:tenths, 1..) => :measured(limit.total)
     (:tenths, 0) => :trace
     (:showers, 0) => :dry
     else => panic("an upper chain gives no amount")

@@ -9,7 +9,7 @@ import ./periods { Periods, Schedule }
 import ./rain { Report, are_among, stands_for }
 import ./screening { Screening }
 import ./solver { Solver }
-import ./weather { Shower, fell_at_least, fell_at_most, is_true }
+import ./weather { Weather, fell_at_least, fell_at_most, is_true }
 
 pub type StationFeed { station: Station, periods: Periods, screening: Screening }
   // Each of the station's reports is accepted or in a conflict, and no other report is either.
@@ -121,10 +121,10 @@ pub proof fn row_can_be_trusted(part: StationFeed, index: Int, estimate: Estimat
 
   // Any weather that the accepted reports allow is within its bounds, so if it's exact then they
   // allow no other amount.
-  claim every showers: List<Shower> {
-    if every report in part.screening.accepted { is_true(report, showers) } {
-      fell_at_least(showers, estimate.window, estimate.least)
-        and if estimate.most is some(most) { fell_at_most(showers, estimate.window, most) }
+  claim every weather: Weather {
+    if every report in part.screening.accepted { is_true(report, :whole, weather) } {
+      fell_at_least(weather, :whole, estimate.window, estimate.least)
+        and if estimate.most is some(most) { fell_at_most(weather, :whole, estimate.window, most) }
     }
   }
 }

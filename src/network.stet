@@ -5,14 +5,14 @@
 // the pairs that some report or question spans. One pass forward finds the best route for each pair
 // by way of earlier nodes, and one pass backward lets the later nodes in. Each takes time in
 // proportion to the length of the record, however far a chain reaches.
-import ./chain { Chain, Measure, Step }
+import ./chain { Chain, Limit, Measure, Step, at_most }
 import ./rain { Report, Window, are_among }
 
 // A position in the network's list of moments.
 type Node = Size
 
 type Way = slip_back | across(report: Size) | through(Node)
-type Route { total: Int, report_count: Int, way: Way }
+type Route { limit: Limit, report_count: Int, way: Way }
 
 // A node's routes to and from each of the nodes from `first` up to itself.
 type Column { first: Node, offset: Size }
@@ -34,7 +34,8 @@ pub fn Network.new(measure: Measure, reports: [Report], questions: [Window]) -> 
   claim are_among(result.reports, reports)
 
   useful = reports.filter(
-    report => measure.least(report.amount) > 0 or measure.most(report.amount) is not none
+    report => measure.subtracted(report.amount).is_negative()
+      or measure.added(report.amount) is not none
   )
   var network = Network { measure, reports: useful, moments: rain.moments_of(useful) }
   network.lay_out(questions)
@@ -74,11 +75,11 @@ fn Network.slot(self, from: Node, to: Node) -> Int {
   column.offset + 2 * (min(from, to) - column.first) + if from < to { 0 } else { 1 }
 }
 
-// Between routes with the same total, the one that cites fewer reports is better.
+// Between routes with the same limit, the one that cites fewer reports is better.
 fn Network.offer(edit self, from: Node, to: Node, route: Route) {
   edit best = @routes[@slot(from, to)]
   if best is some(old_route)
-      and (old_route.total, old_route.report_count) <= (route.total, route.report_count) {
+      and (old_route.limit, old_route.report_count) <= (route.limit, route.report_count) {
     return
   }
 
@@ -88,9 +89,8 @@ fn Network.offer(edit self, from: Node, to: Node, route: Route) {
 fn Network.offer_through(edit self, from: Node, middle: Node, to: Node) {
   first = @routes[@slot(from, middle)] else return
   second = @routes[@slot(middle, to)] else return
-  total = first.total + second.total
   @offer(from, to, Route {
-    total,
+    limit: first.limit.plus(second.limit),
     report_count: first.report_count + second.report_count,
     way: :through(middle),
   })
@@ -101,7 +101,7 @@ fn Network.fill_column(edit self, node: Node) {
   first = @columns[node].first
   for earlier in first..node {
     @routes[@slot(earlier, node)] = none
-    @routes[@slot(node, earlier)] = Route { total: 0, report_count: 0, way: :slip_back }
+    @routes[@slot(node, earlier)] = Route { limit: at_most(0), report_count: 0, way: :slip_back }
   }
 
   end = @moments[node]
@@ -110,10 +110,10 @@ fn Network.fill_column(edit self, node: Node) {
     if report.window.end != end { break }
     if @withdrawn.has(report) { continue }
     start = @moments.partition_point(moment => moment < report.window.start)
-    least = @measure.least(report.amount)
-    @offer(node, start, Route { total: -least, report_count: 1, way: :across(index) })
-    if @measure.most(report.amount) is some(most) {
-      @offer(start, node, Route { total: most, report_count: 1, way: :across(index) })
+    back = @measure.subtracted(report.amount)
+    @offer(node, start, Route { limit: back, report_count: 1, way: :across(index) })
+    if @measure.added(report.amount) is some(forward) {
+      @offer(start, node, Route { limit: forward, report_count: 1, way: :across(index) })
     }
   }
 
@@ -126,7 +126,7 @@ fn Network.fill_column(edit self, node: Node) {
 }
 
 // Goes on with the forward pass until it finds a chain that leads from a moment back to itself with
-// a limit below zero. Withdraw one of that chain's reports before asking for the next.
+// a negative limit. Withdraw one of that chain's reports before asking for the next.
 pub fn Network.find_contradiction(edit self) -> Chain? {
   claim @reports == old @reports
   claim if result is some(found) { found.only_uses(@reports) }
@@ -146,7 +146,7 @@ fn Network.negative_loop(self, node: Node) -> Chain? {
   for earlier in reverse @columns[node].first..node {
     there = @routes[@slot(earlier, node)] else continue
     back = @routes[@slot(node, earlier)] else continue
-    if there.total + back.total >= 0 { continue }
+    if not there.limit.plus(back.limit).is_negative() { continue }
 
     var steps = List<Step>()
     @add_steps(edit steps, earlier, node)

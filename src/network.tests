@@ -4,7 +4,7 @@ import ./plain
 
 test "contradictions are found until the rest agree, and never use a withdrawn report" (seed: u32) {
   var left = model.small_reports(seed, errors_in_ten: 6), rng = random.new(seed)
-  for measure in Measure.all {
+  for measure in chain.measures_for(:whole) {
     var network = Network(measure, left, [])
     while network.find_contradiction() is some(circuit) {
       expect circuit.reports().all(report => left.has(report))
@@ -32,7 +32,7 @@ test "no smaller set of reports gives a chain's upper bound" (seed: u32) {
     best = network.best_chain(window.start, window.end) else continue
     most = best.limit(window.start, window.end) else panic("the chain has a gap")
     for subset in subsets(reports).filter(subset => subset.size < best.steps.size) {
-      expect plain.allows(subset, window, most + 1)
+      expect plain.allows(subset, window, most.total + 1)
     }
   }
 }

@@ -1,20 +1,20 @@
 // Finds the reports that rule out one suspect, by Bellman and Ford's search from a single moment.
 // That costs far less than solving a network, which finds the routes between all nearby moments.
-import ./chain { Chain, Measure, Step }
+import ./chain { Chain, Limit, Measure, Step, at_most }
 import ./rain { Report, Window }
 
 // A position in the sorted list of the moments at which reports start and end.
 type Node = Size
 
-// Of the chains with the lowest total, the best has the fewest reports, and then those that stray
+// Of the chains with the lowest limit, the best has the fewest reports, and then those that stray
 // least from the suspect's window. That leaves more reports accepted in the end.
-type Cost { total: Int = 0, report_count: Int = 0, stray: Duration = 0s }
+type Cost { limit: Limit = at_most(0), report_count: Int = 0, stray: Duration = 0s }
 
 Cost is Ordered
 
 fn Cost.plus(self, other: Cost) -> Cost {
   Cost {
-    total: @total + other.total,
+    limit: @limit.plus(other.limit),
     report_count: @report_count + other.report_count,
     stray: @stray + other.stray,
   }
@@ -32,22 +32,23 @@ spec fn only_cross(moves: [Move], reports: [Report]) -> Bool {
   }
 }
 
-// Returns a chain that crosses the suspect, and leads from a moment back to itself with a limit
-// below zero, if there is one. `witnesses` have to be in order, and mustn't contradict one another.
+// Returns a chain that crosses the suspect, and leads from a moment back to itself with a
+// negative limit, if there is one. `witnesses` have to be in order, and mustn't contradict one
+// another.
 pub fn circuit_through(suspect: Report, witnesses: [Report]) -> Chain? {
   claim if result is some(found) {
     every step in found.steps { step.report == suspect or witnesses.has(step.report) }
   }
 
   moments = rain.moments_of(witnesses + [suspect])
-  for measure in Measure.all {
+  for measure in chain.measures_for(:whole) {
     var moves = crossings(measure, witnesses, moments, suspect.window)
     for node in reverse 1..moments.size { moves.push(Move { from: node, to: node - 1 }) }
 
     for crossing in crossings(measure, [suspect], moments, suspect.window) {
       arrivals = best_arrivals(moves, crossing.to, moments.size)
       back = arrivals[crossing.from] else continue
-      if crossing.cost.total + back.cost.total >= 0 { continue }
+      if not crossing.cost.limit.plus(back.cost.limit).is_negative() { continue }
 
       var steps = steps_to(crossing.from, arrivals, moves)
       steps.push(crossing.step else panic("a crossing has a step"))
@@ -68,15 +69,15 @@ fn crossings(measure: Measure, reports: [Report], moments: [Moment], home: Windo
     start = moments.partition_point(moment => moment < report.window.start)
     end = moments.partition_point(moment => moment < report.window.end)
     stray = max(home.start - report.window.start, 0s) + max(report.window.end - home.end, 0s)
-    if measure.most(report.amount) is some(most) {
-      cost = Cost { total: most, report_count: 1, stray }
+    if measure.added(report.amount) is some(forward) {
+      cost = Cost { limit: forward, report_count: 1, stray }
       added.push(Move { from: start, to: end, cost, step: Step { report, is_added: true } })
     }
 
     // To subtract nothing, a chain can just slip back.
-    least = measure.least(report.amount)
-    if least > 0 {
-      cost = Cost { total: -least, report_count: 1, stray }
+    back = measure.subtracted(report.amount)
+    if back.is_negative() {
+      cost = Cost { limit: back, report_count: 1, stray }
       subtracted.push(Move { from: end, to: start, cost, step: Step { report, is_added: false } })
     }
   }

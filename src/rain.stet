@@ -6,7 +6,11 @@ pub const max_reported_tenths = 4_294_967_295
 
 pub type Tenths = Int where it >= 1
 
-// A trace is precipitation too slight to measure. It adds no tenths to a total, but it isn't dry.
+// At most stations rain comes in whole tenths, so totals add up exactly and traces add nothing. At
+// one that rounds each total, it comes in any fraction of a tenth.
+pub type Precision = whole | rounded
+
+// A trace is precipitation too slight to measure, but it isn't dry.
 pub type Amount = dry | trace | measured(Tenths)
 
 pub fn Amount.of_tenths(tenths: Int) -> Amount {

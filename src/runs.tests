@@ -57,7 +57,7 @@ fn draw_showers(edit rng: Rng, origin: Moment, hour_count: Int) -> List<Shower> 
   heaviest = pick(edit rng, [0, 1, 3, 40])
   List.filled_by(rng.below(pick(edit rng, [3, 10, hour_count])), _ => Shower {
     at: origin + 1h * rng.below(hour_count) + draw_offset(edit rng),
-    tenths: rng.between(0, heaviest),
+    parts: rng.between(0, heaviest),
   })
 }
 
@@ -82,7 +82,7 @@ fn draw_windows(edit rng: Rng, habit: Habit, origin: Moment, hour_count: Int) ->
 // What an honest station would report, as the model counts values.
 pub fn fell(showers: [Shower], window: Window) -> Int {
   during = showers.filter(shower => window.start <= shower.at < window.end)
-  if during.is_empty() { -1 } else { during.sum(shower => shower.tenths) }
+  if during.is_empty() { -1 } else { during.sum(shower => shower.parts) }
 }
 
 pub fn Run.arguments(self) -> Text {

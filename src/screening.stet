@@ -5,7 +5,7 @@ import ./network { Network }
 import ./opposition
 import ./rain { Report, are_among }
 import ./solver { Solver }
-import ./weather { Shower, is_true }
+import ./weather { Weather, is_true }
 
 // Both lists are in order of time.
 pub type Screening {
@@ -33,14 +33,14 @@ pub fn screen(take reports: List<Report>) -> Screening {
   claim every report: Report { result.has(report) == (old reports).has(report) }
 
   // Reports that could all be true are all accepted.
-  claim every showers: List<Shower> {
-    if every report in old reports { is_true(report, showers) } {
+  claim every weather: Weather {
+    if every report in old reports { is_true(report, :whole, weather) } {
       result.conflicts.is_empty() and are_among(old reports, result.accepted)
     }
   }
 
   var screening = Screening { accepted: reports }
-  for measure in Measure.all { screening.remove_contradictions(measure) }
+  for measure in chain.measures_for(:whole) { screening.remove_contradictions(measure) }
 
   // One wrong report can take hundreds of rounds. Most only need the reports around it, so the
   // search only reaches further for a suspect that the whole record still rules out.
@@ -135,7 +135,7 @@ fn ruled_out(suspects: [Report], accepted: [Report]) -> List<Report> {
 fn conflict_among(reports: [Report]) -> Conflict? {
   claim if result is some(found) { are_among(found.reports, reports) }
 
-  for measure in Measure.all {
+  for measure in chain.measures_for(:whole) {
     var network = Network(measure, reports, [])
     if network.find_contradiction() is some(circuit) { return Conflict(circuit) }
   }
