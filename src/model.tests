@@ -1,6 +1,6 @@
 // A slow model of the spec: in a world of a few hours, try every kind of weather in each hour.
 import random
-import ./rain { Amount, Report, Window }
+import ./rain { Amount, Precision, Report, Window }
 import ./samples { hours }
 
 pub const world_hours = 5
@@ -20,12 +20,25 @@ pub fn amount_of(value: Int) -> Amount {
   if value < 0 { :dry } else if value == 0 { :trace } else { :measured(value) }
 }
 
+// At a station that rounds, the model's rain comes in parts, of which this many make a tenth.
+pub const parts_per_tenth = 8
+
+// What a station reports for a value of the weather, which counts parts if the station rounds.
+pub fn reported(value: Int, precision: Precision) -> Int {
+  if precision is :whole { return value }
+  if value <= 0 { -1 } else { (value + parts_per_tenth / 2) / parts_per_tenth }
+}
+
 fn hour_of(moment: Moment) -> Int { moment.seconds() / 3600 }
 
 // What an honest station would report for a window, given each hour's value.
-pub fn observed(hourly: [Int], window: Window) -> Int {
+pub fn observed(hourly: [Int], window: Window, precision: Precision = :whole) -> Int {
   part = hourly[hour_of(window.start)..hour_of(window.end)]
-  if part.all(value => value < 0) { -1 } else { part.sum(value => max(value, 0)) }
+  if part.all(value => value < 0) {
+    -1
+  } else {
+    reported(part.sum(value => max(value, 0)), precision)
+  }
 }
 
 // Every weather that the reports are all true of. One more than `most_reported` stands for any
@@ -84,7 +97,11 @@ pub fn small_reports(seed: u32, errors_in_ten: Int) -> List<Report> {
 }
 
 // Each hour's value for a longer stretch, and honest reports of it at odd times and with gaps.
-pub fn long_record(seed: u32, hour_count: Size) -> (List<Int>, List<Report>) {
+pub fn long_record(
+  seed: u32,
+  hour_count: Size,
+  precision: Precision = :whole,
+) -> (List<Int>, List<Report>) {
   var rng = random.new(seed), reports = List<Report>()
   wetness = 1 + rng.below(9)
   hourly = List.filled_by(hour_count, _ => if rng.below(10) < wetness { rng.below(20) } else { -1 })
@@ -93,7 +110,7 @@ pub fn long_record(seed: u32, hour_count: Size) -> (List<Int>, List<Report>) {
     for end in length..=hour_count {
       if rng.below(20) >= chance { continue }
       window = hours(end - length, end)
-      reports.push(Report { window, amount: amount_of(observed(hourly, window)) })
+      reports.push(Report { window, amount: amount_of(observed(hourly, window, precision)) })
     }
   }
 
