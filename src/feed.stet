@@ -94,7 +94,7 @@ fn StationFeed.write<E>(self, edit out: csv.Writer, add: fn([u8]) fails E) {
   } except [add]
 
   accepted = @screening.accepted
-  solver = Solver(accepted, @periods.touched_by(accepted))
+  solver = Solver(accepted, :whole, @periods.touched_by(accepted))
   disputed = Disputes(@screening.conflicts)
   for index in 0..@periods.count {
     window = @periods.window(index)

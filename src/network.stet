@@ -17,8 +17,13 @@ type Route { limit: Limit, report_count: Int, way: Way }
 // A node's routes to and from each of the nodes from `first` up to itself.
 type Column { first: Node, offset: Size }
 
+// What makes one chain narrower than another. A network that goes by totals alone cites no report
+// just to exclude a total, but it can miss a contradiction.
+pub type Ranking = by_limit | by_total
+
 pub type Network {
-  measure: Measure,
+  pub readonly measure: Measure,
+  ranking: Ranking,
   pub readonly reports: List<Report>,
   moments: List<Moment>,
   columns: List<Column> = [],
@@ -30,14 +35,19 @@ pub type Network {
 
 // `reports` have to be in order. `questions` are the windows that `best_chain` will be asked about,
 // though one needn't be listed if no report starts or ends inside it.
-pub fn Network.new(measure: Measure, reports: [Report], questions: [Window]) -> Network {
-  claim are_among(result.reports, reports)
+pub fn Network.new(
+  measure: Measure,
+  reports: [Report],
+  questions: [Window],
+  ranking: Ranking = :by_limit,
+) -> Network {
+  claim result.measure == measure and are_among(result.reports, reports)
 
   useful = reports.filter(
     report => measure.subtracted(report.amount).is_negative()
       or measure.added(report.amount) is not none
   )
-  var network = Network { measure, reports: useful, moments: rain.moments_of(useful) }
+  var network = Network { measure, ranking, reports: useful, moments: rain.moments_of(useful) }
   network.lay_out(questions)
   network
 }
@@ -96,6 +106,14 @@ fn Network.offer_through(edit self, from: Node, middle: Node, to: Node) {
   })
 }
 
+fn Network.route_across(self, index: Size, limit: Limit) -> Route {
+  Route {
+    limit: if @ranking is :by_total { at_most(limit.total) } else { limit },
+    report_count: 1,
+    way: :across(index),
+  }
+}
+
 // Finds a node's routes by way of earlier nodes. They depend on no report that ends after it.
 fn Network.fill_column(edit self, node: Node) {
   first = @columns[node].first
@@ -110,10 +128,9 @@ fn Network.fill_column(edit self, node: Node) {
     if report.window.end != end { break }
     if @withdrawn.has(report) { continue }
     start = @moments.partition_point(moment => moment < report.window.start)
-    back = @measure.subtracted(report.amount)
-    @offer(node, start, Route { limit: back, report_count: 1, way: :across(index) })
-    if @measure.added(report.amount) is some(forward) {
-      @offer(start, node, Route { limit: forward, report_count: 1, way: :across(index) })
+    @offer(node, start, @route_across(index, @measure.subtracted(report.amount)))
+    if @measure.added(report.amount) is some(limit) {
+      @offer(start, node, @route_across(index, limit))
     }
   }
 
@@ -128,8 +145,8 @@ fn Network.fill_column(edit self, node: Node) {
 // Goes on with the forward pass until it finds a chain that leads from a moment back to itself with
 // a negative limit. Withdraw one of that chain's reports before asking for the next.
 pub fn Network.find_contradiction(edit self) -> Chain? {
-  claim @reports == old @reports
-  claim if result is some(found) { found.only_uses(@reports) }
+  claim @reports == old @reports and @measure == old @measure
+  claim if result is some(found) { found.measure == @measure and found.only_uses(@reports) }
 
   while @filled < @moments.size {
     @fill_column(@filled)
@@ -141,7 +158,7 @@ pub fn Network.find_contradiction(edit self) -> Chain? {
 }
 
 fn Network.negative_loop(self, node: Node) -> Chain? {
-  claim if result is some(found) { found.only_uses(@reports) }
+  claim if result is some(found) { found.measure == @measure and found.only_uses(@reports) }
 
   for earlier in reverse @columns[node].first..node {
     there = @routes[@slot(earlier, node)] else continue
@@ -165,7 +182,7 @@ pub fn Network.withdraw(edit self, report: Report) {
 
 // Makes every route the best there is. The reports mustn't contradict one another.
 pub fn Network.solve(edit self) {
-  claim @reports == old @reports
+  claim @reports == old @reports and @measure == old @measure
 
   if @find_contradiction() is not none { panic("the accepted reports contradict one another") }
 
@@ -186,7 +203,7 @@ pub fn Network.solve(edit self) {
 
 // After `solve`, returns the chain with the lowest limit between two moments, if there's any chain.
 pub fn Network.best_chain(self, from: Moment, to: Moment) -> Chain? {
-  claim if result is some(found) { found.only_uses(@reports) }
+  claim if result is some(found) { found.measure == @measure and found.only_uses(@reports) }
 
   var steps = List<Step>()
   if @nodes_for(from, to) is some((origin, target)) and (from < to or target < origin) {

@@ -128,7 +128,7 @@ fn near(reports: [Report], suspect: Report, reach: Duration) -> [Report] {
 fn ruled_out(suspects: [Report], accepted: [Report]) -> List<Report> {
   claim are_among(result, suspects)
 
-  solver = Solver(accepted, suspects.map(suspect => suspect.window))
+  solver = Solver(accepted, :whole, suspects.map(suspect => suspect.window))
   suspects.filter(suspect => not solver.estimate(suspect.window).allows(suspect.amount))
 }
 

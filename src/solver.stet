@@ -1,46 +1,73 @@
 // The narrowest estimates that a station's accepted reports allow.
-import ./chain { Chain, Measure }
+import ./chain { Chain, Measure, Step }
 import ./estimate { Estimate }
-import ./network { Network }
-import ./rain { Report, Window, are_among }
+import ./network { Network, Ranking }
+import ./rain { Precision, Report, Window, are_among }
 
 pub type Solver {
+  pub readonly precision: Precision,
   pub readonly reports: ProofOnly<List<Report>>,  // Those that it was given.
-  tenths: Network,
-  showers: Network,
+  amounts: Network,
+  traces: Network,  // This one tells a trace from dry weather.
 }
-  claim are_among(@tenths.reports, @reports) and are_among(@showers.reports, @reports)
+  claim are_among(@amounts.reports, @reports) and are_among(@traces.reports, @reports)
+  claim @amounts.measure.precision == @precision and @traces.measure.precision == @precision
 
 // `reports` have to be in order, and mustn't contradict one another. `questions` are the windows
 // that will be estimated, though one needn't be listed if no report starts or ends inside it.
-pub fn Solver.new(reports: [Report], questions: [Window]) -> Solver {
-  claim result.reports == reports
+pub fn Solver.new(reports: [Report], precision: Precision, questions: [Window]) -> Solver {
+  claim result.reports == reports and result.precision == precision
+
+  (for_amounts, for_traces) = match precision {
+    :whole => (Measure.tenths, Measure.showers)
+    :rounded => (Measure.half_tenths, Measure.half_tenths)
+  }
 
   Solver {
+    precision,
     reports: proof_only(reports),
-    tenths: solved(:tenths, reports, questions),
-    showers: solved(:showers, reports, questions),
+    amounts: solved(for_amounts, reports, questions, :by_total),
+    traces: solved(for_traces, reports, questions, :by_limit),
   }
 }
 
-fn solved(measure: Measure, reports: [Report], questions: [Window]) -> Network {
-  var network = Network(measure, reports, questions)
+fn solved(measure: Measure, reports: [Report], questions: [Window], ranking: Ranking) -> Network {
+  var network = Network(measure, reports, questions, ranking)
   network.solve()
   network
 }
 
 pub fn Solver.estimate(self, window: Window) -> Estimate {
-  claim result.window == window
+  claim result.window == window and result.precision == @precision
 
   // It cites no report that the solver wasn't given.
   claim are_among(result.reports, @reports)
 
-  // Any tenths at all are more than a trace, and dry weather is less than any limit in tenths.
-  var lower = lower_chain(@tenths, window)
-  if lower.steps.is_empty() { lower = lower_chain(@showers, window) }
-  upper =
-    @showers.best_chain(window.start, window.end) else @tenths.best_chain(window.start, window.end)
-  Estimate(window, lower, upper)
+  // Other reports may narrow the rain behind a rounded total, but it would still round the same.
+  if @precision is :rounded and report_for(window, @amounts.reports) is some(report) {
+    return Estimate(
+      window,
+      Chain { measure: :half_tenths, steps: [Step { report, is_added: false }] },
+      Chain { measure: :half_tenths, steps: [Step { report, is_added: true }] },
+    )
+  }
+
+  // Any measured amount is more than a trace.
+  var lower = lower_chain(@amounts, window)
+  if lower.steps.is_empty() { lower = lower_chain(@traces, window) }
+
+  // No whole tenths may still be a trace, so dry weather is less than any limit in them.
+  dry = if @precision is :whole { @traces.best_chain(window.start, window.end) } else { none }
+  Estimate(window, lower, dry else @amounts.best_chain(window.start, window.end))
+}
+
+// The report with just this window, if there is one. `reports` have to be in order.
+fn report_for(window: Window, reports: [Report]) -> Report? {
+  index = reports.partition_point(
+    report => (report.window.end, report.window.start) < (window.end, window.start)
+  )
+  found = try reports.get(index)
+  if found.window == window { found } else { none }
 }
 
 // This has no steps if nothing need have fallen.

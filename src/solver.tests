@@ -1,8 +1,9 @@
 import ./model
+import ./plain
 import ./samples { hours, total, trace_in }
 
-fn bounds(reports: [Report], window: Window) -> Text {
-  found = Solver(rain.in_order(reports), [window]).estimate(window)
+fn bounds(reports: [Report], window: Window, precision: Precision = :whole) -> Text {
+  found = Solver(rain.in_order(reports), precision, [window]).estimate(window)
   if found.most is some(most) { "{found.least}..{most}" } else { "{found.least}.." }
 }
 
@@ -35,7 +36,7 @@ test "bounds are those found by trying every weather, and the cited reports alon
   reports = model.small_reports(seed, errors_in_ten: 0)
   possible = model.weathers(reports)
   for window in model.all_windows() {
-    found = Solver(reports, [window]).estimate(window)
+    found = Solver(reports, :whole, [window]).estimate(window)
     expect (found.least, found.most) == model.bounds(possible, window)
     expect found.reports.all(report => reports.has(report))
     expect bounds(found.reports, window) == bounds(reports, window)
@@ -76,12 +77,67 @@ test "over three days, bounds match a plain search and hold the real weather" (s
   limits = plain_limits(reports, 72)
   for length in [1, 3, 6, 24, 36] {
     periods = List.filled_by(72 / length, index => hours(index * length, (index + 1) * length))
-    solver = Solver(reports, periods)
+    solver = Solver(reports, :whole, periods)
     for index, period in periods {
       found = solver.estimate(period)
       expect found.allows(model.amount_of(model.observed(hourly, period)))
       expect limits[(index + 1) * length][index * length] == -found.least.tenths()
       expect limits[index * length][(index + 1) * length] == found.most.map(most => most.tenths())
+    }
+  }
+}
+
+test "subtracting rounded totals leaves room for both roundings" {
+  expect bounds([total(0, 12, 35), total(0, 6, 10)], hours(6, 12), :rounded) == "24..26"
+  expect bounds([total(0, 12, 36), total(0, 6, 35)], hours(6, 12), :rounded) == "T..2"
+  expect bounds([total(0, 12, 35), total(0, 6, 35)], hours(6, 12), :rounded) == "0..1"
+  expect bounds([total(0, 12, 7), total(0, 6, 0)], hours(6, 12), :rounded) == "7..7"
+}
+
+test "a sum of rounded totals is rounded once, however many there are" {
+  tens = List.filled_by(1000, hour => total(hour, hour + 1, 10))
+  expect bounds(tens, hours(0, 2), :rounded) == "19..21"
+  expect bounds(tens, hours(0, 3), :rounded) == "29..31"
+  expect bounds(tens, hours(0, 1000), :rounded) == "9500..10500"
+
+  traces = List.filled_by(1000, hour => trace_in(hour, hour + 1))
+  expect bounds(traces, hours(0, 2), :rounded) == "T..1"
+  expect bounds(traces, hours(0, 1000), :rounded) == "T..500"
+}
+
+fn cited_if_rounded(reports: [Report], window: Window) -> List<Report> {
+  Solver(rain.in_order(reports), :rounded, [window]).estimate(window).reports
+}
+
+test "a rounded total is cited alone for its own hours, though others narrow its rain" {
+  day = total(0, 12, 21)
+  expect cited_if_rounded([total(0, 6, 10), total(6, 12, 10), day], day.window) == [day]
+}
+
+test "a rounded trace isn't cited for a bound that it doesn't move" {
+  measured = [total(0, 6, 10), total(12, 18, 3)]
+  expect cited_if_rounded(measured + [trace_in(6, 12)], hours(0, 24)) == measured
+}
+
+test "rounded bounds hold the real rain, are the narrowest, and follow from what's cited" (
+  seed: u32,
+) {
+  (hourly, reports) = model.long_record(seed, 48, :rounded)
+  for length in [1, 3, 6, 24, 48] {
+    periods = List.filled_by(48 / length, index => hours(index * length, (index + 1) * length))
+    solver = Solver(reports, :rounded, periods)
+    for period in periods {
+      found = solver.estimate(period)
+      expect found.allows(model.amount_of(model.observed(hourly, period, :rounded)))
+
+      least = model.value_of(found.least)
+      most = found.most.map(amount => model.value_of(amount))
+      expect plain.allows(reports, period, least, :rounded)
+      expect plain.allows(reports, period, most else 1_000_000, :rounded)
+      expect least == -1 or not plain.allows(found.reports, period, least - 1, :rounded)
+      if most is some(value) {
+        expect not plain.allows(found.reports, period, value + 1, :rounded)
+      }
     }
   }
 }
