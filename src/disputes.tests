@@ -2,7 +2,7 @@ import ./model
 import ./screening
 
 test "a window has the numbers of just the conflicts that overlap it" (seed: u32) {
-  conflicts = screening.screen(model.small_reports(seed, errors_in_ten: 6)).conflicts
+  conflicts = screening.screen(model.small_reports(seed, errors_in_ten: 6), :whole).conflicts
   for window in model.all_windows() {
     var expected = List<Int>()
     for index, found in conflicts {

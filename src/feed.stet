@@ -31,7 +31,7 @@ pub fn Feed.new(take stations: List<Station>, schedule: Schedule) -> Feed {
       fail StationOutOfRange { name: station.name }
     }
 
-    screened = screening.screen(rain.in_order(station.lines.keys()))
+    screened = screening.screen(rain.in_order(station.lines.keys()), :whole)
     feeds.push(StationFeed { station, periods: covered, screening: screened })
   }
 

@@ -4,7 +4,8 @@ import ./plain
 
 test "contradictions are found until the rest agree, and never use a withdrawn report" (seed: u32) {
   var left = model.small_reports(seed, errors_in_ten: 6), rng = random.new(seed)
-  for measure in chain.measures_for(:whole) {
+  precision = each(rain.Precision.all)
+  for measure in chain.measures_for(precision) {
     var network = Network(measure, left, [])
     while network.find_contradiction() is some(circuit) {
       expect circuit.reports().all(report => left.has(report))
@@ -14,7 +15,7 @@ test "contradictions are found until the rest agree, and never use a withdrawn r
     }
   }
 
-  expect plain.can_all_be_true(left)
+  expect plain.can_all_be_true(left, precision)
 }
 
 // Every way to leave some of the reports out.

@@ -1,7 +1,7 @@
 // Finds the reports that rule out one suspect, by Bellman and Ford's search from a single moment.
 // That costs far less than solving a network, which finds the routes between all nearby moments.
 import ./chain { Chain, Limit, Measure, Step, at_most }
-import ./rain { Report, Window }
+import ./rain { Precision, Report, Window }
 
 // A position in the sorted list of the moments at which reports start and end.
 type Node = Size
@@ -35,13 +35,14 @@ spec fn only_cross(moves: [Move], reports: [Report]) -> Bool {
 // Returns a chain that crosses the suspect, and leads from a moment back to itself with a
 // negative limit, if there is one. `witnesses` have to be in order, and mustn't contradict one
 // another.
-pub fn circuit_through(suspect: Report, witnesses: [Report]) -> Chain? {
+pub fn circuit_through(suspect: Report, witnesses: [Report], precision: Precision) -> Chain? {
+  claim if result is some(found) { found.measure.precision == precision }
   claim if result is some(found) {
     every step in found.steps { step.report == suspect or witnesses.has(step.report) }
   }
 
   moments = rain.moments_of(witnesses + [suspect])
-  for measure in chain.measures_for(:whole) {
+  for measure in chain.measures_for(precision) {
     var moves = crossings(measure, witnesses, moments, suspect.window)
     for node in reverse 1..moments.size { moves.push(Move { from: node, to: node - 1 }) }
 
@@ -88,7 +89,10 @@ fn crossings(measure: Measure, reports: [Report], moments: [Moment], home: Windo
 fn best_arrivals(moves: [Move], origin: Node, node_count: Size) -> List<Arrival?> {
   var arrivals: List<Arrival?> = List.filled(node_count, none)
   arrivals[origin] = Arrival { cost: Cost {}, last_move: none }
-  for _ in 0..node_count {
+
+  // The limits settle within a pass for each node. An excluded limit can displace a shorter chain,
+  // so the rest of the cost may take as many passes again.
+  for _ in 0..2 * node_count {
     var has_improved = false
     for index, move in moves {
       departure = arrivals[move.from] else continue

@@ -3,17 +3,19 @@ import ./chain { Measure }
 import ./conflict { Conflict, is_in_any }
 import ./network { Network }
 import ./opposition
-import ./rain { Report, are_among }
+import ./rain { Precision, Report, are_among }
 import ./solver { Solver }
 import ./weather { Weather, is_true }
 
 // Both lists are in order of time.
 pub type Screening {
+  pub readonly precision: Precision,
   pub readonly accepted: List<Report>,
   pub readonly conflicts: List<Conflict> = [],
 }
   // No report is both accepted and in a conflict.
   claim every report in @accepted { not is_in_any(report, @conflicts) }
+  claim every found in @conflicts { found.precision == @precision }
 
 pub spec fn Screening.has(self, report: Report) -> Bool {
   @accepted.has(report) or is_in_any(report, @conflicts)
@@ -28,19 +30,21 @@ pub fn Screening.set_aside(self) -> List<Report> {
 }
 
 // `reports` have to be in order.
-pub fn screen(take reports: List<Report>) -> Screening {
+pub fn screen(take reports: List<Report>, precision: Precision) -> Screening {
+  claim result.precision == precision
+
   // Each report is accepted or in a conflict, and no other report is either.
   claim every report: Report { result.has(report) == (old reports).has(report) }
 
   // Reports that could all be true are all accepted.
   claim every weather: Weather {
-    if every report in old reports { is_true(report, :whole, weather) } {
+    if every report in old reports { is_true(report, precision, weather) } {
       result.conflicts.is_empty() and are_among(old reports, result.accepted)
     }
   }
 
-  var screening = Screening { accepted: reports }
-  for measure in chain.measures_for(:whole) { screening.remove_contradictions(measure) }
+  var screening = Screening { precision, accepted: reports }
+  for measure in chain.measures_for(precision) { screening.remove_contradictions(measure) }
 
   // One wrong report can take hundreds of rounds. Most only need the reports around it, so the
   // search only reaches further for a suspect that the whole record still rules out.
@@ -56,7 +60,7 @@ pub fn screen(take reports: List<Report>) -> Screening {
       disputed = screening.remove_opponents(disputed, reach)
     }
 
-    suspects = ruled_out(suspects, screening.accepted)
+    suspects = ruled_out(suspects, screening.accepted, precision)
     if suspects.any(suspect => near(screening.accepted, suspect, reach) == screening.accepted) {
       panic("a suspect is ruled out by reports that were all searched")
     }
@@ -69,6 +73,7 @@ pub fn screen(take reports: List<Report>) -> Screening {
 }
 
 fn Screening.remove_contradictions(edit self, measure: Measure) {
+  proved require measure.precision == @precision
   claim every report: Report { @has(report) == (old self).has(report) }
 
   var network = Network(measure, @accepted, []), set_aside = Set<Report>()
@@ -104,7 +109,7 @@ fn Screening.remove_opponents(edit self, suspects: [Report], reach: Duration) ->
     }
 
     witnesses = near(@accepted, suspect, reach).filter(report => not set_aside.has(report))
-    circuit = opposition.circuit_through(suspect, witnesses) else continue
+    circuit = opposition.circuit_through(suspect, witnesses, @precision) else continue
     opposed.push(suspect)
     found = without_bystanders(Conflict(circuit))
     set_aside.extend(found.reports)
@@ -125,17 +130,19 @@ fn near(reports: [Report], suspect: Report, reach: Duration) -> [Report] {
 }
 
 // The suspects whose amounts are outside the bounds that the accepted reports give.
-fn ruled_out(suspects: [Report], accepted: [Report]) -> List<Report> {
+fn ruled_out(suspects: [Report], accepted: [Report], precision: Precision) -> List<Report> {
   claim are_among(result, suspects)
 
-  solver = Solver(accepted, :whole, suspects.map(suspect => suspect.window))
+  solver = Solver(accepted, precision, suspects.map(suspect => suspect.window))
   suspects.filter(suspect => not solver.estimate(suspect.window).allows(suspect.amount))
 }
 
-fn conflict_among(reports: [Report]) -> Conflict? {
-  claim if result is some(found) { are_among(found.reports, reports) }
+fn conflict_among(reports: [Report], precision: Precision) -> Conflict? {
+  claim if result is some(found) {
+    found.precision == precision and are_among(found.reports, reports)
+  }
 
-  for measure in chain.measures_for(:whole) {
+  for measure in chain.measures_for(precision) {
     var network = Network(measure, reports, [])
     if network.find_contradiction() is some(circuit) { return Conflict(circuit) }
   }
@@ -145,13 +152,13 @@ fn conflict_among(reports: [Report]) -> Conflict? {
 
 // Shrinks a conflict until leaving out any one report would make the others agree.
 fn without_bystanders(found: Conflict) -> Conflict {
-  claim are_among(result.reports, found.reports)
+  claim result.precision == found.precision and are_among(result.reports, found.reports)
 
   var smallest = found
   for candidate in found.reports {
     if not smallest.reports.has(candidate) { continue }
     others = smallest.reports.filter(report => report != candidate)
-    if conflict_among(others) is some(smaller) { smallest = smaller }
+    if conflict_among(others, found.precision) is some(smaller) { smallest = smaller }
   }
 
   smallest
