@@ -38,6 +38,7 @@ With no file, it reads standard input.
 | `--from TIME`, `--to TIME` | When the first period starts and the last one ends. Either also sets the boundaries, as for days that run from 09:00. With neither, periods are counted from midnight UTC on 1 January 1970. Where one is left out, each station's periods reach as far as its lines do. |
 | `-o`, `--out FILE` | Saves the feed, all or nothing, in place of printing it. |
 | `--conflicts FILE` | Saves the conflicts as CSV, in place of listing them on standard error. There's a row for each report of each conflict, with its lines in the input. |
+| `--rounded` | Every station rounds each total by itself. See [Stations that round](#stations-that-round). |
 
 It exits with 0 if every report was accepted, and **1 if the feed was written but some reports were set aside**. It exits with 2 for bad input or options, when nothing is written, and 3 if writing failed. If the reader of a pipe goes away, as `head` does, it ends quietly with 141.
 
@@ -62,6 +63,16 @@ Amounts are ordered as `0`, `T`, `1`, `2` and so on, and times are in UTC. A per
 Ranges in neighboring periods depend on one another, so adding them up gives looser bounds than asking for a longer period does.
 
 `reports` lists the reports that the bounds follow from, each as `HOURSh@END=AMOUNT`. `conflicts` lists the numbers of the station's conflicts that overlap the period. A conflict is a group of reports that can't all be true, though they could be without any one of them. None of its reports is used. A report that's in several conflicts is the first one to check.
+
+## Stations that round
+Unless you say otherwise, a station's totals have to add up exactly, and traces add nothing. At a station that rounds, rain falls in any fraction of a tenth, and a half rounds up:
+- `0` is no rain at all.
+- `T` is some rain, but less than half a tenth. So traces can add up to a measured amount.
+- A number N is at least N − ½ tenths, and less than N + ½.
+
+Its reports conflict only if no rainfall fits them all, so 10 and 10 fit a total of 19, 20 or 21. A period's amount is the rain that fell in it, rounded once in the same way. So 35 less 10 is 24 to 26, but 7 less 0 is exactly 7. A period with just the hours of an accepted report is exact, and cites that report alone.
+
+In `reports` cells and on standard error, these stations' reports have `~` in place of `=`, as in `6h@2027-01-08T06:00:00Z~10`.
 
 ## Take care
 - **A spreadsheet may run a station's name.** Names are written as they were given, so `=1+1` becomes a formula, as can a name that starts with `+`, `-` or `@`. If you don't trust the names, import the feed and the conflicts as text.

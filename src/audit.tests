@@ -3,7 +3,7 @@ import csv
 import time
 import ./model
 import ./plain
-import ./rain { Report, Window }
+import ./rain { Precision, Report, Window }
 import ./runs { Line, Run }
 
 // A row of the feed, with its values as the model counts them.
@@ -21,7 +21,7 @@ pub data Row {
 // A row of the conflicts.
 type Member { station: Text, number: Int, report: Report, line_numbers: List<Int> }
 
-pub fn read_rows(feed: Str) -> List<Row> {
+pub fn read_rows(feed: Str, precision: Precision) -> List<Row> {
   csv.rows(feed, ',')[1..].map(cells => {
     [station, start, end, status, amount, least, most, cited, numbers] =
       cells else panic("a row has nine cells")
@@ -32,7 +32,7 @@ pub fn read_rows(feed: Str) -> List<Row> {
       amount: if amount == "" { none } else { value_in(amount) },
       least: value_in(least),
       most: if most == "" { none } else { value_in(most) },
-      cited: cited.words().map(word => citation_in(word)),
+      cited: cited.words().map(word => citation_in(word, precision)),
       conflict_numbers: numbers.words().map(word => number_in(word)),
     }
   })
@@ -62,9 +62,10 @@ pub fn value_in(cell: Str) -> Int {
   }
 }
 
-fn citation_in(word: Str) -> Report {
+fn citation_in(word: Str, precision: Precision) -> Report {
   (hours, some(rest)) = word.cut_text("h@") else panic("a citation has an end")
-  (end, some(amount)) = rest.cut('=') else panic("a citation has an amount")
+  sign = if precision is :rounded { "~" } else { "=" }
+  (end, some(amount)) = rest.cut_text(sign) else panic("a citation has an amount")
   report_in(hours, end, amount)
 }
 
@@ -77,7 +78,7 @@ fn report_in(hours: Str, end: Str, amount: Str) -> Report {
 
 // Returns how many reports were set aside.
 pub fn check_run(run: Run, feed: Str, conflicts: Str) -> Int {
-  rows = read_rows(feed)
+  rows = read_rows(feed, run.precision)
   members = read_members(conflicts)
   stations = Set.of(run.lines.map(line => line.station)).keys().sorted()
   expect rows.map(row => (row.station, row.window))
@@ -88,7 +89,7 @@ pub fn check_run(run: Run, feed: Str, conflicts: Str) -> Int {
   for name in stations {
     lines = run.lines.filter(line => line.station == name)
     groups = groups_in(members.filter(member => member.station == name))
-    check_station(lines, groups, rows.filter(row => row.station == name))
+    check_station(lines, groups, rows.filter(row => row.station == name), run.precision)
   }
 
   Set.of(members.map(member => (member.station, member.report))).size
@@ -137,22 +138,22 @@ fn groups_in(members: [Member]) -> List<List<Report>> {
   groups
 }
 
-fn check_station(lines: [Line], groups: [List<Report>], rows: [Row]) {
+fn check_station(lines: [Line], groups: [List<Report>], rows: [Row], precision: Precision) {
   reports = Set.of(lines.filter_map(line => line.report())).keys()
   for group in groups {
-    expect not plain.can_all_be_true(group)
+    expect not plain.can_all_be_true(group, precision)
     for index, left_out in group {
       expect reports.has(left_out)
-      expect plain.can_all_be_true(group[..index] + group[index + 1..])
+      expect plain.can_all_be_true(group[..index] + group[index + 1..], precision)
     }
   }
 
   // The accepted reports agree, and rule out no report of the input.
   accepted = reports.filter(report => not groups.any(group => group.has(report)))
-  for report in reports { expect plain.can_all_be_true(accepted + [report]) }
+  for report in reports { expect plain.can_all_be_true(accepted + [report], precision) }
 
   for row in rows {
-    check_bounds(row, accepted)
+    check_bounds(row, accepted, precision)
     expect row.status == status_for(row.least, row.most)
     expect row.amount == if row.most == row.least { row.most } else { none }
     expect row.conflict_numbers == List
@@ -165,17 +166,24 @@ fn check_station(lines: [Line], groups: [List<Report>], rows: [Row]) {
 const deluge = 1_000_000
 
 // All of the accepted reports allow each bound, and the cited ones alone allow nothing beyond it.
-fn check_bounds(row: Row, accepted: [Report]) {
+fn check_bounds(row: Row, accepted: [Report], precision: Precision) {
   expect row.cited.all(report => accepted.has(report))
   expect Set.of(row.cited).size == row.cited.size
-  expect plain.allows(accepted, row.window, row.least)
-  expect plain.allows(accepted, row.window, row.most else deluge)
+  expect plain.allows(accepted, row.window, row.least, precision)
+  expect plain.allows(accepted, row.window, row.most else deluge, precision)
   if row.least > -1 {
-    expect not plain.allows(row.cited, row.window, row.least - 1)
+    expect not plain.allows(row.cited, row.window, row.least - 1, precision)
   }
 
-  if row.most is some(most) { expect not plain.allows(row.cited, row.window, most + 1) }
+  if row.most is some(most) {
+    expect not plain.allows(row.cited, row.window, most + 1, precision)
+  }
+
   if row.status == "unknown" { expect row.cited.is_empty() }
+  if precision is :rounded
+      and accepted.first_where(report => report.window == row.window) is some(own) {
+    expect row.cited == [own] and row.amount == model.value_of(own.amount)
+  }
 }
 
 fn status_for(least: Int, most: Int?) -> Str {

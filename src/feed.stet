@@ -6,7 +6,7 @@ import ./disputes { Disputes, are_conflicts_during }
 import ./estimate { Estimate }
 import ./input { Station }
 import ./periods { Periods, Schedule }
-import ./rain { Report, are_among, stands_for }
+import ./rain { Precision, Report, are_among, stands_for }
 import ./screening { Screening }
 import ./solver { Solver }
 import ./weather { Weather, fell_at_least, fell_at_most, is_true }
@@ -17,13 +17,31 @@ pub type StationFeed { station: Station, periods: Periods, screening: Screening 
 
 pub type Feed { stations: List<StationFeed> }
 
+// Which stations round each total.
+pub type Rounding = all | only(Set<Text>)
+
+fn Rounding.precision_of(self, station: Str) -> Precision {
+  match self {
+    :all => :rounded
+    :only(names) => if names.has(station) { :rounded } else { :whole }
+  }
+}
+
 // A station's periods would reach outside the years that a timestamp can show.
 pub data StationOutOfRange { name: Text }
 
 // Does all that can refuse the input, so that a feed is never abandoned halfway because of it.
-pub fn Feed.new(take stations: List<Station>, schedule: Schedule) -> Feed {
+pub fn Feed.new(take stations: List<Station>, schedule: Schedule, rounding: Rounding) -> Feed {
   // Every station is in the feed, with the periods that were asked for.
   claim if succeeds { are_parts_for(result.stations, old stations, schedule) }
+
+  // A station is taken to round just when that was asked for.
+  claim if succeeds {
+    every part in result.stations {
+      (part.screening.precision is :rounded)
+        == if rounding is :only(names) { names.has(part.station.name) } else { true }
+    }
+  }
 
   var feeds = List<StationFeed>()
   for station in take stations {
@@ -31,7 +49,8 @@ pub fn Feed.new(take stations: List<Station>, schedule: Schedule) -> Feed {
       fail StationOutOfRange { name: station.name }
     }
 
-    screened = screening.screen(rain.in_order(station.lines.keys()), :whole)
+    screened =
+      screening.screen(rain.in_order(station.lines.keys()), rounding.precision_of(station.name))
     feeds.push(StationFeed { station, periods: covered, screening: screened })
   }
 
@@ -94,7 +113,7 @@ fn StationFeed.write<E>(self, edit out: csv.Writer, add: fn([u8]) fails E) {
   } except [add]
 
   accepted = @screening.accepted
-  solver = Solver(accepted, :whole, @periods.touched_by(accepted))
+  solver = Solver(accepted, @screening.precision, @periods.touched_by(accepted))
   disputed = Disputes(@screening.conflicts)
   for index in 0..@periods.count {
     window = @periods.window(index)
@@ -107,6 +126,7 @@ spec fn StationFeed.is_estimate_for(self, index: Int, estimate: Estimate) -> Boo
   index < @periods.count
     and estimate.window.start.micros() == @periods.boundary(index)
     and estimate.window.end.micros() == @periods.boundary(index + 1)
+    and estimate.precision == @screening.precision
     and are_among(estimate.reports, @screening.accepted)
 }
 
@@ -122,9 +142,13 @@ pub proof fn row_can_be_trusted(part: StationFeed, index: Int, estimate: Estimat
   // Any weather that the accepted reports allow is within its bounds, so if it's exact then they
   // allow no other amount.
   claim every weather: Weather {
-    if every report in part.screening.accepted { is_true(report, :whole, weather) } {
-      fell_at_least(weather, :whole, estimate.window, estimate.least)
-        and if estimate.most is some(most) { fell_at_most(weather, :whole, estimate.window, most) }
+    if every report in part.screening.accepted {
+      is_true(report, part.screening.precision, weather)
+    } {
+      fell_at_least(weather, part.screening.precision, estimate.window, estimate.least)
+        and if estimate.most is some(most) {
+          fell_at_most(weather, part.screening.precision, estimate.window, most)
+        }
     }
   }
 }
@@ -149,7 +173,7 @@ fn cells(station: Str, estimate: Estimate, conflict_numbers: [Int]) -> List<Text
     amount_cell(estimate.exact()),
     amount_cell(estimate.least),
     amount_cell(estimate.most),
-    estimate.reports.map(report => "{report}").join(" "),
+    estimate.reports.map(report => report.citation(estimate.precision)).join(" "),
     spaced(conflict_numbers),
   ]
 }
@@ -197,7 +221,8 @@ pub fn Feed.describe_conflicts(self) -> List<Text> {
 
 fn StationFeed.describe(self, report: Report) -> Text {
   lines = @lines_of(report)
-  "{report} ({if lines.size == 1 { "line" } else { "lines" }} {spaced(lines)})"
+  citation = report.citation(@screening.precision)
+  "{citation} ({if lines.size == 1 { "line" } else { "lines" }} {spaced(lines)})"
 }
 
 fn StationFeed.lines_of(self, report: Report) -> [Int] {

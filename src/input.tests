@@ -4,7 +4,8 @@ const header = "station,end,hours,amount\n"
 
 fn reports_in(text: Str) -> List<Text> {
   read_stations(text).flat_map(
-    station => rain.in_order(station.lines.keys()).map(report => "{station.name} {report}")
+    station => rain.in_order(station.lines.keys())
+      .map(report => "{station.name} {report.citation(:whole)}")
   )
 }
 

@@ -4,7 +4,7 @@ import file_details
 import io
 import system
 import time
-import ./feed { Feed }
+import ./feed { Feed, Rounding }
 import ./input
 import ./periods { Schedule }
 
@@ -17,6 +17,7 @@ data Options {
   to: time.Timestamp?,     // when the last period ends
   out: cli.File?,          // save the feed here, in place of printing it
   conflicts: cli.File?,    // save the groups of contradictory reports here, as CSV
+  rounded: Bool,           // every station rounds each total by itself
 }
 
 Options is cli.Cli {
@@ -25,7 +26,8 @@ Options is cli.Cli {
   from as "--from TIME",
   to as "--to TIME",
   out as "-o --out FILE",
-  conflicts as "--conflicts FILE"
+  conflicts as "--conflicts FILE",
+  rounded as "--rounded"
 }
 
 const exit_reports_set_aside: u8 = 1
@@ -49,6 +51,10 @@ fn Options.schedule(self) -> Schedule {
   }
 
   Schedule { length: @period, from, to }
+}
+
+fn Options.rounding(self) -> Rounding {
+  if @rounded { :all } else { :only(Set()) }
 }
 
 // Refuses a run in which the input, the feed and the conflicts aren't three different files.
@@ -94,13 +100,14 @@ fn is_one_new_file(first: Path?, second: Path?) -> Bool {
 
 fn read_feed(options: Options) -> Feed {
   schedule = options.schedule()
+  rounding = options.rounding()
   bytes = io.reader_or_stdin(options.file?.path()).read_all() catch e { fail refusal("{e}") }
   text = bytes.utf8() else fail refusal("the input isn't UTF-8")
   stations = input.read_stations(text) catch invalid {
     fail Stop { exit_code: exit_refused, messages: invalid.messages }
   }
 
-  Feed(stations, schedule) catch station {
+  Feed(stations, schedule, rounding) catch station {
     fail refusal("the periods of station {station.name} reach outside the years 0 to 9999")
   }
 }

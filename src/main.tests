@@ -7,7 +7,7 @@ import server/scenarios {
 }
 import ./audit { moment_in, value_in }
 import ./model
-import ./rain
+import ./rain { Precision }
 import ./runs { Habit, Run }
 import ./samples
 
@@ -126,6 +126,116 @@ test "every conflict is listed, with numbers that start again for each station" 
   })
 }
 
+test "--rounded leaves room for rounding in a subtraction" with scenarios {
+  reports = header + """
+    Oban,2027-01-08T06:00:00Z,6,10
+    Oban,2027-01-08T12:00:00Z,12,35
+    Oban,2027-01-08T18:00:00Z,6,0
+    Oban,2027-01-09T00:00:00Z,12,7
+    Tiree,2027-01-08T06:00:00Z,6,35
+    Tiree,2027-01-08T12:00:00Z,12,35
+    Tiree,2027-01-08T18:00:00Z,6,35
+    Tiree,2027-01-09T00:00:00Z,12,36
+    Tiree,2027-01-09T12:00:00Z,12,T
+    """
+  expected = feed_header + """
+    Oban,2027-01-08T00:00:00Z,2027-01-08T06:00:00Z,exact,10,10,10,6h@2027-01-08T06:00:00Z~10,
+    Oban,2027-01-08T06:00:00Z,2027-01-08T12:00:00Z,range,,24,26,6h@2027-01-08T06:00:00Z~10 12h@2027-01-08T12:00:00Z~35,
+    Oban,2027-01-08T12:00:00Z,2027-01-08T18:00:00Z,exact,0,0,0,6h@2027-01-08T18:00:00Z~0,
+    Oban,2027-01-08T18:00:00Z,2027-01-09T00:00:00Z,exact,7,7,7,6h@2027-01-08T18:00:00Z~0 12h@2027-01-09T00:00:00Z~7,
+    Tiree,2027-01-08T00:00:00Z,2027-01-08T06:00:00Z,exact,35,35,35,6h@2027-01-08T06:00:00Z~35,
+    Tiree,2027-01-08T06:00:00Z,2027-01-08T12:00:00Z,range,,0,1,6h@2027-01-08T06:00:00Z~35 12h@2027-01-08T12:00:00Z~35,
+    Tiree,2027-01-08T12:00:00Z,2027-01-08T18:00:00Z,exact,35,35,35,6h@2027-01-08T18:00:00Z~35,
+    Tiree,2027-01-08T18:00:00Z,2027-01-09T00:00:00Z,range,,T,2,6h@2027-01-08T18:00:00Z~35 12h@2027-01-09T00:00:00Z~36,
+    Tiree,2027-01-09T00:00:00Z,2027-01-09T06:00:00Z,dry_or_trace,,0,T,12h@2027-01-09T12:00:00Z~T,
+    Tiree,2027-01-09T06:00:00Z,2027-01-09T12:00:00Z,dry_or_trace,,0,T,12h@2027-01-09T12:00:00Z~T,
+
+    """
+  with_tool(() => {
+    expect run_command("-p 6h --rounded", input: reports) == CommandResult { stdout: expected }
+  })
+}
+
+test "--rounded accepts totals that only disagree by their rounding" with scenarios {
+  reports = header + """
+    High,2027-01-08T06:00:00Z,6,10
+    High,2027-01-08T12:00:00Z,6,10
+    High,2027-01-08T12:00:00Z,12,21
+    Low,2027-01-08T06:00:00Z,6,10
+    Low,2027-01-08T12:00:00Z,6,10
+    Low,2027-01-08T12:00:00Z,12,19
+    Traces,2027-01-08T06:00:00Z,6,T
+    Traces,2027-01-08T12:00:00Z,6,T
+    Traces,2027-01-08T12:00:00Z,12,1
+    """
+  expected = feed_header + """
+    High,2027-01-08T00:00:00Z,2027-01-08T12:00:00Z,exact,21,21,21,12h@2027-01-08T12:00:00Z~21,
+    Low,2027-01-08T00:00:00Z,2027-01-08T12:00:00Z,exact,19,19,19,12h@2027-01-08T12:00:00Z~19,
+    Traces,2027-01-08T00:00:00Z,2027-01-08T12:00:00Z,exact,1,1,1,12h@2027-01-08T12:00:00Z~1,
+
+    """
+  with_tool(() => {
+    expect run_command("-p 12h --rounded", input: reports) == CommandResult { stdout: expected }
+  })
+}
+
+test "--rounded rounds a sum once" with scenarios {
+  reports = header + """
+    Gap,2027-01-08T06:00:00Z,6,10
+    Gap,2027-01-08T12:00:00Z,6,M
+    Gap,2027-01-09T00:00:00Z,12,10
+    Mixed,2027-01-08T06:00:00Z,6,10
+    Mixed,2027-01-08T12:00:00Z,6,T
+    Mixed,2027-01-08T18:00:00Z,6,0
+    Mixed,2027-01-09T00:00:00Z,6,3
+    Tens,2027-01-08T06:00:00Z,6,10
+    Tens,2027-01-08T12:00:00Z,6,10
+    Tens,2027-01-09T00:00:00Z,12,10
+    """
+  expected = feed_header + """
+    Gap,2027-01-08T00:00:00Z,2027-01-09T00:00:00Z,at_least,,19,,6h@2027-01-08T06:00:00Z~10 12h@2027-01-09T00:00:00Z~10,
+    Mixed,2027-01-08T00:00:00Z,2027-01-09T00:00:00Z,range,,12,14,6h@2027-01-08T06:00:00Z~10 6h@2027-01-08T12:00:00Z~T 6h@2027-01-08T18:00:00Z~0 6h@2027-01-09T00:00:00Z~3,
+    Tens,2027-01-08T00:00:00Z,2027-01-09T00:00:00Z,range,,29,31,6h@2027-01-08T06:00:00Z~10 6h@2027-01-08T12:00:00Z~10 12h@2027-01-09T00:00:00Z~10,
+
+    """
+  with_tool(() => {
+    expect run_command("-p 24h --rounded", input: reports) == CommandResult { stdout: expected }
+  })
+}
+
+test "--rounded still sets aside totals that no rainfall fits" with scenarios {
+  reports = header + """
+    Far,2027-01-08T06:00:00Z,6,10
+    Far,2027-01-08T12:00:00Z,6,10
+    Far,2027-01-08T12:00:00Z,12,22
+    Half,2027-01-08T06:00:00Z,6,10
+    Half,2027-01-08T12:00:00Z,6,10
+    Half,2027-01-09T00:00:00Z,12,10
+    Half,2027-01-09T00:00:00Z,24,28
+    Inside,2027-01-08T06:00:00Z,6,9
+    Inside,2027-01-08T12:00:00Z,12,8
+    Trace,2027-01-08T06:00:00Z,6,T
+    Trace,2027-01-08T12:00:00Z,6,0
+    Trace,2027-01-08T12:00:00Z,12,1
+    Twice,2027-01-08T12:00:00Z,12,10
+    Twice,2027-01-08T12:00:00Z,12,11
+    """
+  expected = feed_header + """
+    Far,2027-01-08T00:00:00Z,2027-01-09T00:00:00Z,unknown,,0,,,1
+    Half,2027-01-08T00:00:00Z,2027-01-09T00:00:00Z,unknown,,0,,,1
+    Inside,2027-01-08T00:00:00Z,2027-01-09T00:00:00Z,unknown,,0,,,1
+    Trace,2027-01-08T00:00:00Z,2027-01-09T00:00:00Z,unknown,,0,,,1
+    Twice,2027-01-08T00:00:00Z,2027-01-09T00:00:00Z,unknown,,0,,,1
+
+    """
+  with_tool(() => {
+    outcome = run_command("-p 24h --rounded", input: reports)
+    expect outcome.exit_code == 1 and outcome.stdout == expected
+    expect outcome.stderr.lines()[0]
+      == "rainfeed: Far, conflict 1: 6h@2027-01-08T06:00:00Z~10 (line 2), 12h@2027-01-08T12:00:00Z~22 (line 4), 6h@2027-01-08T12:00:00Z~10 (line 3)"
+  })
+}
+
 const conflicts_header = "station,conflict,end,hours,amount,lines\n"
 
 test "the feed and the conflicts can be saved, and a clean run clears old conflicts"
@@ -188,7 +298,7 @@ fn rows_of(station: Str, reports: [rain.Report]) -> List<Text> {
 
 fn feed_of(rows: [Text], length: Duration) -> Text {
   var text = List<u8>()
-  Feed(input.read_stations(header + rows.join("")), Schedule { length })
+  Feed(input.read_stations(header + rows.join("")), Schedule { length }, :only(Set()))
     .write(row => text.extend(row))
   text.utf8_lossy()
 }
@@ -206,7 +316,8 @@ test "order, repeats and other stations don't change a station's periods" (seed:
 
 test "a week of the largest hourly totals adds up exactly, and cites every one" {
   reports = List.filled_by(168, hour => samples.total(hour, hour + 1, 4_294_967_295))
-  [row] = audit.read_rows(feed_of(rows_of("a", reports), 168h)) else panic("there's one period")
+  [row] =
+    audit.read_rows(feed_of(rows_of("a", reports), 168h), :whole) else panic("there's one period")
   expect row.amount == 168 * 4_294_967_295
   expect row.cited == reports
 }
@@ -247,10 +358,10 @@ test "honest reports at any minutes give the narrowest bounds, on any schedule" 
   seed: u32,
   habit: Habit,
 ) with scenarios {
-  drawn = Run.draw(seed, habit, errors_in_hundred: 0)
+  drawn = Run.draw(seed, habit, errors_in_hundred: 0, precision: each(Precision.all))
   with_tool(() => {
-    for row in audit.read_rows(audited_feed(drawn, is_honest: true)) {
-      fell = runs.fell(drawn.weather[row.station], row.window)
+    for row in audit.read_rows(audited_feed(drawn, is_honest: true), drawn.precision) {
+      fell = runs.fell(drawn.weather[row.station], row.window, drawn.precision)
       expect row.least <= fell <= (row.most else fell)
     }
   })
@@ -260,16 +371,23 @@ test "with wrong reports too, the feed and the conflicts account for the whole i
   seed: u32,
   habit: Habit,
 ) with scenarios {
-  drawn = Run.draw(seed, habit, errors_in_hundred: [2, 5, 15, 50][Int(seed) % 4])
+  drawn = Run.draw(
+    seed,
+    habit,
+    errors_in_hundred: [2, 5, 15, 50][Int(seed) % 4],
+    precision: each(Precision.all),
+  )
   with_tool(() => { _ = audited_feed(drawn, is_honest: false) })
 }
 
 test "the drawn runs reach every status, subtraction between the hours, and conflicts"
     with scenarios {
+  precision = each(Precision.all)
   with_tool(() => {
     var rows = List<audit.Row>()
     for seed in 0..60 {
-      rows.append(audit.read_rows(audited_feed(Run.draw(u32(seed), :sparse, 5), is_honest: false)))
+      drawn = Run.draw(u32(seed), :sparse, 5, precision)
+      rows.append(audit.read_rows(audited_feed(drawn, is_honest: false), precision))
     }
 
     expect Set.of(rows.map(row => row.status)).size == 5

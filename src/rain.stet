@@ -76,8 +76,13 @@ pub fn timestamp(moment: Moment) -> Text {
 }
 
 // A report is cited by its contents, so that the feed can be checked without the input.
-pub Report is Shown {
-  fn text(self) -> Text { "{@hours()}h@{timestamp(@window.end)}={@amount}" }
+pub fn Report.citation(self, precision: Precision) -> Text {
+  sign = match precision {
+    :whole => "="
+    :rounded => "~"
+  }
+
+  "{@hours()}h@{timestamp(@window.end)}{sign}{@amount}"
 }
 
 // The order in which reports are worked through and listed.

@@ -2,13 +2,14 @@
 import random { Rng }
 import time
 import ./model
-import ./rain { Report, Window }
+import ./rain { Precision, Report, Window }
 import ./weather { Shower }
 
 // A line of the input. Its amount is none if the report is missing.
 pub data Line { station: Text, window: Window, amount: rain.Amount? }
 
 pub data Run {
+  precision: Precision,
   weather: Map<Text, List<Shower>>,
   lines: List<Line>,
   length: Duration,
@@ -17,7 +18,7 @@ pub data Run {
 }
 
 // About `errors_in_hundred` in a hundred of its reports are made up.
-pub fn Run.draw(seed: u32, habit: Habit, errors_in_hundred: Int) -> Run {
+pub fn Run.draw(seed: u32, habit: Habit, errors_in_hundred: Int, precision: Precision) -> Run {
   var rng = random.new(seed), weather = Map<Text, List<Shower>>(), lines = List<Line>()
 
   // Times before 1970 are negative, and so round the other way.
@@ -27,7 +28,7 @@ pub fn Run.draw(seed: u32, habit: Habit, errors_in_hundred: Int) -> Run {
   for station in ["b", "Z", "a, \"north\"\nÅs"].first_items(station_count) {
     showers = draw_showers(edit rng, origin, hour_count)
     for window in draw_windows(edit rng, habit, origin, hour_count) {
-      var value = fell(showers, window)
+      var value = fell(showers, window, precision)
       if rng.below(100) < errors_in_hundred { value = max(value + rng.between(-3, 3), -1) }
       amount = if rng.below(10) == 0 { none } else { some(model.amount_of(value)) }
       for _ in 0..pick(edit rng, [1, 1, 1, 2]) { lines.push(Line { station, window, amount }) }
@@ -41,7 +42,7 @@ pub fn Run.draw(seed: u32, habit: Habit, errors_in_hundred: Int) -> Run {
   start = origin + 1h * rng.between(-4, hour_count) + draw_offset(edit rng)
   from = if rng.below(2) == 0 { some(start) } else { none }
   to = if rng.below(2) == 0 { some(start + length * rng.between(1, 12)) } else { none }
-  Run { weather, lines, length, from, to }
+  Run { precision, weather, lines, length, from, to }
 }
 
 fn pick(edit rng: Rng, choices: [Int]) -> Int { choices[rng.below(choices.size)] }
@@ -80,15 +81,20 @@ fn draw_windows(edit rng: Rng, habit: Habit, origin: Moment, hour_count: Int) ->
 }
 
 // What an honest station would report, as the model counts values.
-pub fn fell(showers: [Shower], window: Window) -> Int {
+pub fn fell(showers: [Shower], window: Window, precision: Precision) -> Int {
   during = showers.filter(shower => window.start <= shower.at < window.end)
-  if during.is_empty() { -1 } else { during.sum(shower => shower.parts) }
+  if during.is_empty() {
+    -1
+  } else {
+    model.reported(during.sum(shower => shower.parts), precision)
+  }
 }
 
 pub fn Run.arguments(self) -> Text {
   var arguments = "--period {@length / 1m}m"
   if @from is some(from) { arguments.add(" --from {time.Timestamp.of(from)}") }
   if @to is some(to) { arguments.add(" --to {time.Timestamp.of(to)}") }
+  if @precision is :rounded { arguments.add(" --rounded") }
   arguments
 }
 
