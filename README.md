@@ -39,6 +39,7 @@ With no file, it reads standard input.
 | `-o`, `--out FILE` | Saves the feed, all or nothing, in place of printing it. |
 | `--conflicts FILE` | Saves the conflicts as CSV, in place of listing them on standard error. There's a row for each report of each conflict, with its lines in the input. |
 | `--rounded` | Every station rounds each total by itself. See [Stations that round](#stations-that-round). |
+| `--rounded-stations FILE` | Only the stations listed in FILE do. It can't be given with `--rounded`. |
 
 It exits with 0 if every report was accepted, and **1 if the feed was written but some reports were set aside**. It exits with 2 for bad input or options, when nothing is written, and 3 if writing failed. If the reader of a pipe goes away, as `head` does, it ends quietly with 141.
 
@@ -73,6 +74,8 @@ Unless you say otherwise, a station's totals have to add up exactly, and traces 
 Its reports conflict only if no rainfall fits them all, so 10 and 10 fit a total of 19, 20 or 21. A period's amount is the rain that fell in it, rounded once in the same way. So 35 less 10 is 24 to 26, but 7 less 0 is exactly 7. A period with just the hours of an accepted report is exact, and cites that report alone.
 
 In `reports` cells and on standard error, these stations' reports have `~` in place of `=`, as in `6h@2027-01-08T06:00:00Z~10`.
+
+The list for `--rounded-stations` is CSV with a `station` column, and is read by the input's rules. It may be empty below its header, repeat a name, or name stations that aren't in the input. So a name that's misspelled isn't noticed, and that station is taken not to round. A list that can't be read or has a bad line is refused, and so is a run that would overwrite it.
 
 ## Take care
 - **A spreadsheet may run a station's name.** Names are written as they were given, so `=1+1` becomes a formula, as can a name that starts with `+`, `-` or `@`. If you don't trust the names, import the feed and the conflicts as text.

@@ -1,4 +1,4 @@
-// Reads reports from CSV with the columns station, end, hours and amount.
+// Reads reports from CSV with the columns station, end, hours and amount, and lists of stations.
 import csv
 import time
 import ./rain { Amount, Report, Window }
@@ -61,6 +61,29 @@ pub fn read_stations(text: Str) -> List<Station> {
   sorted
 }
 
+// Returns the names in a list's station column. One bad line makes the whole list invalid.
+pub fn read_station_names(text: Str) -> Set<Text> {
+  var names = Set<Text>(), messages = List<Text>()
+  {
+    var reader = csv.reader(text, ',')
+    header: List<Text> = if reader.next() { reader.row } else { [] }
+    column = find_column(header, "station")
+    while reader.next() {
+      name = parse_station(reader.row, header.size, column) catch problem {
+        messages.push("line {reader.line}: {problem.message}")
+        continue
+      }
+
+      names.add(name)
+    }
+  } catch csv.ParseError(error) {
+    messages.push("line {error.line}: {error.kind.message()}")
+  }
+
+  if not messages.is_empty() { fail InvalidInput { messages } }
+  names
+}
+
 fn Station.add(edit self, row: Row, line: Int) {
   // A line adds its own report and loses none, and one that's missing adds nothing.
   claim every report: Report {
@@ -108,14 +131,20 @@ fn parse_row(cells: [Text], columns: Columns) -> Row {
 
   claim if succeeds { result.amount == parse_amount(cells[columns.amount].trim()) }
 
-  if cells.size != columns.count { fail Problem.wrong_cell_count }
-  station = cells[columns.station].trim()
-  if station.is_empty() { fail Problem.no_station }
+  station = parse_station(cells, columns.count, columns.station)
   end = time.parse(cells[columns.end].trim()) else fail Problem.bad_end
   hours = cells[columns.hours].trim().to_int() else fail Problem.bad_hours
   if hours is not 1 | 6 | 12 | 24 { fail Problem.bad_hours }
   amount = parse_amount(cells[columns.amount].trim())
   Row { station, window: Window { start: end - 1h * hours, end }, amount }
+}
+
+// Every row, of reports or of a list, has as many cells as its header and names a station.
+fn parse_station(cells: [Text], cell_count: Size, column: Size) -> Str {
+  if cells.size != cell_count { fail Problem.wrong_cell_count }
+  station = cells[column].trim()
+  if station.is_empty() { fail Problem.no_station }
+  station
 }
 
 // Returns none for a missing report, which says nothing about the weather.

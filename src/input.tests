@@ -129,3 +129,24 @@ test "damaged input is read or refused, and never panics" (position: u16, byte: 
   bytes[Int(position) % bytes.size] = byte
   _ = complaints_about(bytes.utf8_lossy())
 }
+
+test "a list's names are read as the input's are, and may repeat or be absent" {
+  text = "\u{feff}note, station ,note\r\na, Oban ,\r\n\r\n,\"Ås, Norway\",b\r\n,oban,\r\n,Oban,"
+  expect read_station_names(text) == Set.of(["Oban", "Ås, Norway", "oban"])
+  expect read_station_names("station\nOban\n\nWick\n") == Set.of(["Oban", "Wick"])
+  expect read_station_names("station").is_empty()
+}
+
+fn complaints_about_list(text: Str) -> List<Text> {
+  _ = read_station_names(text) catch invalid { return invalid.messages }
+  []
+}
+
+test "a list needs one station column, and every bad line is named" {
+  expect complaints_about_list("") == ["the header has no column named station"]
+  expect complaints_about_list("Oban\nWick\n") == ["the header has no column named station"]
+  expect complaints_about_list("station,station\n") == ["the header has two columns named station"]
+  expect complaints_about_list("station\n \nOban\n\"\"\nÅs, Norway\n\"Wick\n")
+      .map(message => message.first_bytes(6))
+    == ["line 2", "line 4", "line 5", "line 6"]
+}

@@ -236,6 +236,73 @@ test "--rounded still sets aside totals that no rainfall fits" with scenarios {
   })
 }
 
+test "--rounded-stations applies to just the stations that it lists" with scenarios {
+  reports = header + """
+    Leeds,2027-01-08T06:00:00Z,6,10
+    Leeds,2027-01-08T12:00:00Z,6,10
+    Leeds,2027-01-08T12:00:00Z,12,21
+    Oban,2027-01-08T06:00:00Z,6,10
+    Oban,2027-01-08T12:00:00Z,6,10
+    Oban,2027-01-08T12:00:00Z,12,21
+    oban,2027-01-08T06:00:00Z,6,10
+    oban,2027-01-08T12:00:00Z,12,35
+    """
+  expected = feed_header + """
+    Leeds,2027-01-08T00:00:00Z,2027-01-08T06:00:00Z,unknown,,0,,,1
+    Leeds,2027-01-08T06:00:00Z,2027-01-08T12:00:00Z,unknown,,0,,,1
+    Oban,2027-01-08T00:00:00Z,2027-01-08T06:00:00Z,exact,10,10,10,6h@2027-01-08T06:00:00Z~10,
+    Oban,2027-01-08T06:00:00Z,2027-01-08T12:00:00Z,exact,10,10,10,6h@2027-01-08T12:00:00Z~10,
+    oban,2027-01-08T00:00:00Z,2027-01-08T06:00:00Z,exact,10,10,10,6h@2027-01-08T06:00:00Z=10,
+    oban,2027-01-08T06:00:00Z,2027-01-08T12:00:00Z,exact,25,25,25,6h@2027-01-08T06:00:00Z=10 12h@2027-01-08T12:00:00Z=35,
+
+    """
+  with_tool(() => {
+    write_file("list.csv", "gauge,station\nweighing, Oban \nweighing,Wick\nspare,Oban\n")
+    outcome = run_command("-p 6h --rounded-stations list.csv", input: reports)
+    expect outcome.exit_code == 1 and outcome.stdout == expected
+    expect outcome.stderr.contains("12h@2027-01-08T12:00:00Z=21")
+
+    write_file("list.csv", "station\n")
+    expect run_command("in -p 6h --rounded-stations list.csv")
+      == CommandResult { stdout: sample_feed }
+  })
+}
+
+test "a bad list is refused by name, and so is a list with --rounded" with scenarios {
+  with_tool(() => {
+    command = "in -p 6h -o feed --conflicts groups --rounded-stations list.csv"
+    expect run_command(command) == refused("\"list.csv\": no such file or folder")
+    write_file("list.csv", [0xff])
+    expect run_command(command) == refused("list.csv isn't UTF-8")
+    write_file("list.csv", "name\nOban\n")
+    expect run_command(command) == refused("list.csv: the header has no column named station")
+    write_file("list.csv", "station,gauge\nOban,weighing\n,weighing\nWick\n")
+    expect run_command(command) == CommandResult {
+      exit_code: 2,
+      stderr: """
+        rainfeed: list.csv: line 3: the station is blank
+        rainfeed: list.csv: line 4: a row has a different number of cells than the header
+
+        """,
+    }
+
+    write_file("list.csv", "station\nOban\n")
+    expect run_command("{command} --rounded")
+      == refused("give either --rounded or --rounded-stations, but not both")
+    expect read_file("feed") is none and read_file("groups") is none
+  })
+}
+
+test "no output overwrites the list of stations" with scenarios {
+  option = each("--out", "--conflicts")
+  with_tool(() => {
+    write_file("list.csv", "station\nOban\n")
+    expect run_command("in -p 6h --rounded-stations list.csv {option} ./list.csv")
+      == refused("{option} would overwrite the list of stations")
+    expect read_file("list.csv") == "station\nOban\n"
+  })
+}
+
 const conflicts_header = "station,conflict,end,hours,amount,lines\n"
 
 test "the feed and the conflicts can be saved, and a clean run clears old conflicts"
@@ -378,6 +445,26 @@ test "with wrong reports too, the feed and the conflicts account for the whole i
     precision: each(Precision.all),
   )
   with_tool(() => { _ = audited_feed(drawn, is_honest: false) })
+}
+
+// The rows of the feed and then of the conflicts.
+fn rows_written(arguments: Str, reports: Str) -> List<List<Text>> {
+  feed_text = run_command("{arguments} --conflicts groups", input: reports).stdout
+  conflicts = read_file("groups") else panic("the conflicts are saved")
+  csv.rows(feed_text, ',')[1..] + csv.rows(conflicts, ',')[1..]
+}
+
+test "a listed station is treated as with --rounded, and any other as without" (seed: u32)
+    with scenarios {
+  drawn = Run.draw(seed, :sparse, errors_in_hundred: 15, precision: :whole)
+  with_tool(() => {
+    write_file("list", "station\nb\n")
+    mixed = rows_written("{drawn.arguments()} --rounded-stations list", drawn.input())
+    expect mixed.filter(row => row[0] == "b")
+      == rows_written("{drawn.arguments()} --rounded", drawn.input()).filter(row => row[0] == "b")
+    expect mixed.filter(row => row[0] != "b")
+      == rows_written(drawn.arguments(), drawn.input()).filter(row => row[0] != "b")
+  })
 }
 
 test "the drawn runs reach every status, subtraction between the hours, and conflicts"

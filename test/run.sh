@@ -50,6 +50,32 @@ cat in | expect_exit 0 "$PROGRAM" /dev/fd/3 -p 6h 3<&0
 diff expected out
 cat in | "$PROGRAM" /dev/fd/3 -p 6h --out /dev/fd/4 --conflicts groups 3<&0 4>&1 | diff expected -
 
+# The list of stations can come from a pipe, and no route leads an output to it.
+printf 'station\nOban\n' > list
+cat list | expect_exit 0 "$PROGRAM" in -p 6h --rounded-stations /dev/fd/3 3<&0
+expect_text out 'Oban,2027-01-08T06:00:00Z,2027-01-08T12:00:00Z,range,,24,26,'
+
+cp list list-before
+ln -s list link-to-list
+ln list same-list
+for option in --out --conflicts; do
+  for name in list link-to-list same-list; do
+    expect_exit 2 "$PROGRAM" in -p 6h --rounded-stations link-to-list $option $name
+    expect_text err "$option would overwrite the list"
+    expect_exit 2 "$PROGRAM" in -p 6h --rounded-stations /dev/stdin $option $name < list
+    expect_text err "$option would overwrite the list"
+  done
+done
+for output in '' '--out /dev/stdout' '--out feed.csv --conflicts /dev/stdout'; do
+  expect_exit 2 sh -c '"$PROGRAM" in -p 6h --rounded-stations list $1 >> same-list' sh "$output"
+  expect_text err 'would overwrite the list'
+done
+diff list-before list
+
+mkdir folder
+expect_exit 2 "$PROGRAM" in -p 6h --rounded-stations folder
+expect_text err folder
+
 echo 'Oban,2027-01-08T12:00:00Z,1,90' >> in
 expect_exit 1 "$PROGRAM" -p 6h --conflicts conflicts.csv < in
 expect_text conflicts.csv 'Oban,1,2027-01-08T12:00:00Z,1,90,4'
