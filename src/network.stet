@@ -11,7 +11,8 @@ import ./rain { Report, Window, are_among }
 // A position in the network's list of moments.
 type Node = Size
 
-type Way = slip_back | across(report: Size) | through(Node)
+// Routes take up most of a busy station's memory, so these positions are kept small.
+type Way = slip_back | across(report: u32) | through(node: u32)
 type Route { limit: Limit, report_count: Int, way: Way }
 
 // A node's routes to and from each of the nodes from `first` up to itself.
@@ -85,9 +86,12 @@ fn Network.slot(self, from: Node, to: Node) -> Int {
   column.offset + 2 * (min(from, to) - column.first) + if from < to { 0 } else { 1 }
 }
 
+// The slot for the same two nodes, the other way round.
+fn opposite(slot: Int) -> Int { slot ^ 1 }
+
 // Between routes with the same limit, the one that cites fewer reports is better.
-fn Network.offer(edit self, from: Node, to: Node, route: Route) {
-  edit best = @routes[@slot(from, to)]
+fn Network.offer(edit self, slot: Int, route: Route) {
+  edit best = @routes[slot]
   if best is some(old_route)
       and (old_route.limit, old_route.report_count) <= (route.limit, route.report_count) {
     return
@@ -96,13 +100,20 @@ fn Network.offer(edit self, from: Node, to: Node, route: Route) {
   best = route
 }
 
-fn Network.offer_through(edit self, from: Node, middle: Node, to: Node) {
-  first = @routes[@slot(from, middle)] else return
-  second = @routes[@slot(middle, to)] else return
-  @offer(from, to, Route {
+// Offers routes between two nodes by way of a third, in both directions.
+inline fn Network.offer_through(edit self, one: Node, middle: Node, other: Node) {
+  (whole, first, second) = (@slot(one, other), @slot(one, middle), @slot(middle, other))
+  @offer_joined(whole, first, middle, second)
+  @offer_joined(opposite(whole), opposite(second), middle, opposite(first))
+}
+
+fn Network.offer_joined(edit self, slot: Int, first_slot: Int, middle: Node, second_slot: Int) {
+  first = @routes[first_slot] else return
+  second = @routes[second_slot] else return
+  @offer(slot, Route {
     limit: first.limit.plus(second.limit),
     report_count: first.report_count + second.report_count,
-    way: :through(middle),
+    way: :through(u32(middle)),
   })
 }
 
@@ -110,7 +121,7 @@ fn Network.route_across(self, index: Size, limit: Limit) -> Route {
   Route {
     limit: if @ranking is :by_total { at_most(limit.total) } else { limit },
     report_count: 1,
-    way: :across(index),
+    way: :across(u32(index)),
   }
 }
 
@@ -128,16 +139,15 @@ fn Network.fill_column(edit self, node: Node) {
     if report.window.end != end { break }
     if @withdrawn.has(report) { continue }
     start = @moments.partition_point(moment => moment < report.window.start)
-    @offer(node, start, @route_across(index, @measure.subtracted(report.amount)))
+    @offer(@slot(node, start), @route_across(index, @measure.subtracted(report.amount)))
     if @measure.added(report.amount) is some(limit) {
-      @offer(start, node, @route_across(index, limit))
+      @offer(@slot(start, node), @route_across(index, limit))
     }
   }
 
   for earlier in first..node {
     for middle in max(first, @columns[earlier].first)..earlier {
       @offer_through(earlier, middle, node)
-      @offer_through(node, middle, earlier)
     }
   }
 }
@@ -193,7 +203,6 @@ pub fn Network.solve(edit self) {
       for middle in neighbors {
         if middle == later { continue }
         @offer_through(node, middle, later)
-        @offer_through(later, middle, node)
       }
     }
 
