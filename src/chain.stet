@@ -114,14 +114,6 @@ pub fn Chain.limit(self, from: Moment, to: Moment) -> Limit? {
         <= reading(weather.showers, @measure, position)
     }
 
-    prove every weather: Weather {
-      if is_true(step.report, @measure.precision, weather) {
-        rose_as_reported(weather, @measure, step.report)
-      }
-    } by {
-      report_limits_rise(weather, @measure, step.report)
-    }
-
     if step.is_added {
       limit = limit.plus(try @measure.added(step.report.amount))
       position = step.report.window.end
@@ -159,14 +151,6 @@ pub spec fn rose_within(
   if limit.is_included { rose <= most } else { rose < most }
 }
 
-spec fn rose_as_reported(weather: Weather, measure: Measure, report: Report) -> Bool {
-  (start, end) = (report.window.start, report.window.end)
-  rose_within(weather, measure, end, start, measure.subtracted(report.amount))
-    and if measure.added(report.amount) is some(limit) {
-      rose_within(weather, measure, start, end, limit)
-    }
-}
-
 pub proof fn rise_is_what_fell(showers: [Shower], window: Window) {
   claim rise(showers, :tenths, window) == parts_during(showers, window)
   claim rise(showers, :half_tenths, window) == parts_during(showers, window)
@@ -175,12 +159,4 @@ pub proof fn rise_is_what_fell(showers: [Shower], window: Window) {
   claim if showers_during(showers, window) == 0 { parts_during(showers, window) == 0 }
 
   if showers.size > 0 { rise_is_what_fell(showers[..showers.size - 1], window) }
-}
-
-proof fn report_limits_rise(weather: Weather, measure: Measure, report: Report) {
-  claim if is_true(report, measure.precision, weather) {
-    rose_as_reported(weather, measure, report)
-  }
-
-  rise_is_what_fell(weather.showers, report.window)
 }

@@ -57,3 +57,14 @@ pub spec fn is_true(report: Report, precision: Precision, weather: Weather) -> B
   fell_at_least(weather, precision, report.window, report.amount)
     and fell_at_most(weather, precision, report.window, report.amount)
 }
+
+// Whatever fell, just one rounded report of it is true: the nearest amount, with a half rounded up.
+pub proof fn rain_is_rounded_once(weather: Weather, report: Report) {
+  spec parts = parts_during(weather.showers, report.window)
+  spec nearest = (parts + weather.half_tenth) / (2 * weather.half_tenth)
+  claim is_true(report, :rounded, weather) == match report.amount {
+    :dry => parts == 0
+    :trace => parts != 0 and nearest == 0
+    :measured(tenths) => nearest == tenths
+  }
+}
