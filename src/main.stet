@@ -124,6 +124,13 @@ fn is_one_new_file(first: Path?, second: Path?) -> Bool {
 }
 
 fn read_feed(options: Options) -> Feed {
+  // A feed is only made once the rounding options have passed, and with the rounding that they
+  // give.
+  claim if succeeds { Options.rounding returned _ }
+  claim before Feed.new(_, _, used) {
+    last Options.rounding returned asked and identical(used, asked)
+  }
+
   schedule = options.schedule()
   rounding = options.rounding()
   bytes = io.reader_or_stdin(options.file?.path()).read_all() catch e { fail refusal("{e}") }
