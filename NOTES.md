@@ -7,20 +7,12 @@ None.
 1. If the reports that a period cites are true, the rain that really fell is within its published bounds, once it's rounded if the station rounds. So a long total is never spread over its hours.
 2. A period is exact when the accepted reports allow a single value, and only then. Other bounds are as narrow as those reports allow, however many are added or subtracted.
 3. Time that no report covers is never taken for dry: a period with any such time has no upper bound.
-4. A period that had a trace is never published as dry or as a measured amount, and no amount is negative.
+4. A period whose amount is a trace is never published as dry or as a measured amount, and no amount is negative.
 5. A report is only set aside as part of a group that can't all be true, and that needs every one of its members to be so. So none is set aside if a station's reports all come from one real rainfall.
 6. The feed never takes sides. It cites no report that was set aside, and rules out no single report of the input.
 7. The order of the input's lines, repeated lines, other stations' reports and whether those stations round don't change a station's periods or conflicts.
 8. Every report of the input is either accepted or in a conflict, and never both. The accepted reports agree, and a period cites only its own station's.
 9. A station's periods have one length and follow one another with no gap, and each has one row.
-
-## Stations that round
-- `--rounded` says that every station rounds, and `--rounded-stations` that the listed ones do. Giving both is refused.
-- There, rain falls in any fraction of a tenth. `0` is none at all, `T` is some but less than half a tenth, and N is at least N − ½ and less than N + ½. Reports contradict one another only if no rainfall fits them all.
-- A period's amount is its rain, rounded once in that way. A period with just the hours of an accepted report is exact, and cites that report alone.
-- Any other period cites the fewest reports that give the narrowest limits on its rain before rounding. Fewer might give the same bounds after rounding.
-- Their reports are cited with `~` in place of `=`, in the feed and on standard error.
-- The list is read by the input's rules. So an empty line is skipped, but a name of only spaces is a bad line. A listed station that isn't in the input has no rows.
 
 ## Settled by the owner
 - "No measurable rain, but perhaps a trace" is two values, so it isn't exact.
@@ -35,6 +27,7 @@ None.
 ## Other rules
 - One bad line makes the whole input invalid. Every bad line is named, up to the first that isn't CSV.
 - An amount above 4,294,967,295 is refused, so that sums can't overflow. No smaller number is a code for "missing".
+- In the list of stations that round, as in the input, an empty line is skipped, but a name of only spaces is a bad line. A bad list is refused before the input is read.
 - Spaces around a cell's text are ignored, but a space outside its quotes isn't CSV. Otherwise station names have to match exactly, and the feed lists them in byte order.
 - Lines with the same station, hours, end and amount are one report.
 - A missing report tells nothing about the weather, but its station and its hours are in the feed.
@@ -43,7 +36,7 @@ None.
 - With only `--from`, a station whose lines all end by then has no rows. Nor, with only `--to`, does one whose lines all start then or later.
 - With both `--from` and `--to`, they have to be a whole number of periods apart.
 - Periods that would reach outside the years 0 to 9999 are refused.
-- Where several sets of reports give the same bound, the feed cites just one of them, and prefers the smallest.
+- Where several sets of reports give the same bound, the feed cites just one of them, and prefers the smallest. At a station that rounds, it compares the limits before they're rounded, so fewer reports might sometimes do.
 - Where several groups contradict a report that's been set aside, small ones near it are set aside first. That tends to leave more reports accepted, but not always the most possible.
 - Each station's conflicts are numbered from 1 in order of time, afresh in each run.
 - The input, the feed and the conflicts have to be three different files, even where a link or a redirection of standard input or output leads to them. Neither output can be the list of stations that round.

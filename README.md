@@ -63,7 +63,7 @@ Amounts are ordered as `0`, `T`, `1`, `2` and so on, and times are in UTC. A per
 
 Ranges in neighboring periods depend on one another, so adding them up gives looser bounds than asking for a longer period does.
 
-`reports` lists the reports that the bounds follow from, each as `HOURSh@END=AMOUNT`. `conflicts` lists the numbers of the station's conflicts that overlap the period. A conflict is a group of reports that can't all be true, though they could be without any one of them. None of its reports is used. A report that's in several conflicts is the first one to check.
+`reports` lists the reports that the bounds follow from, each as `HOURSh@END=AMOUNT`, or with `~` if the station rounds. `conflicts` lists the numbers of the station's conflicts that overlap the period. A conflict is a group of reports that can't all be true, though they could be without any one of them. None of its reports is used. A report that's in several conflicts is the first one to check.
 
 ## Stations that round
 Unless you say otherwise, a station's totals have to add up exactly, and traces add nothing. At a station that rounds, rain falls in any fraction of a tenth, and a half rounds up:
@@ -85,7 +85,7 @@ The list for `--rounded-stations` is CSV with a `station` column, and is read by
 
 ## What's proved and what's tested
 ### Proved
-These hold for every input and any weather. They start from each station's reports as they were read, and end at a row's cells, before those are written as CSV. src/weather.stet defines what it means for a report to be true.
+These hold for every input and any weather, at stations that round and at those that don't. They start from each station's reports as they were read, and end at a row's cells, before those are written as CSV. src/weather.stet defines what it means for a report to be true. At a station that rounds, rain may fall in fractions as small as you like, and "the amount that fell" is that rain, rounded once with a half going up.
 
 Bounds:
 - If the reports cited for a period are true, the amount that fell is within its bounds, and an exact amount is the one that fell. That includes telling a trace from dry weather.
@@ -100,31 +100,33 @@ Conflicts:
 Periods and rows:
 - A station's periods have the length that was asked for, and follow one another with no gap. They start at `--from` and end at `--to`, or else are the fewest that reach as far as its lines do.
 - Every station gets one row for each of its periods, in order, with the estimate for that period.
+- A station's conflicts and bounds allow for rounding just when `--rounded` is given, or its name is among those that were read from the list.
 - A row's `start`, `end`, `min` and `max` read back as the estimate's own. It's called `exact`, and has an `amount`, just when its bounds meet.
 
 Reading and writing:
 - A line that's read gives the end, the hours and the amount that its cells say. `M` or an empty cell is never read as an amount.
-- Nothing is saved, or printed to standard output, until the options and the whole input have passed. A run that writes its output exits with 1 if there were conflicts, and with 0 if there were none.
+- Nothing is saved, or printed to standard output, until the options, the list of stations and the whole input have passed. A run with both rounding options is refused. A run that writes its output exits with 1 if there were conflicts, and with 0 if there were none.
 
 ### Checked on every run
 The search for the best reports isn't proved. Each chain of reports that it proposes is checked by the proved code that works out the bound or the conflict from it, and a bad chain would stop the program. Nothing proves that it never stops that way, or that the search ends.
 
 ### Only tested
 A search that found nothing would keep every proved rule, so these matter as much:
-- Bounds are the narrowest possible, so every amount that can be exact is.
+- Bounds are the narrowest possible, so every amount that can be exact is. At a station that rounds, a period with just the hours of an accepted report is exact, and cites it alone.
 - Every contradiction is found, so the accepted reports agree. No conflict has a needless member, and the accepted reports rule out no report of the input.
-- Good input and options are accepted, and each output goes where it was asked for. No output overwrites the input or the other output (test/files.py).
+- Good input and options are accepted, and each output goes where it was asked for. No output overwrites the input or the other output (test/files.py), or the list of stations (test/run.sh).
 - Passing the options in and the exit code out, splitting the input into lines and cells, finding the columns by name, gathering the lines by station, and finding how far they reach.
+- Reading the names from the list of stations, and refusing a bad list.
 - The text of the `reports` and `conflicts` cells and of the statuses other than `exact`, the list of conflicts, and writing the CSV.
-- The feed is the same for any order of lines, repeats or other stations. Of that, it's proved only that sorting a station's reports forgets their order and repeats.
+- The feed is the same for any order of lines, repeats or other stations, whether or not those round. Of that, it's proved only that sorting a station's reports forgets their order and repeats.
 - A saved feed is the old one or the new one after a crash, a power cut or two runs at once.
 
-The main test draws whole runs (src/runs.tests), with reports at odd times, wrong and missing reports, periods such as 90 minutes, and `--from` and `--to` anywhere. src/audit.tests then reads what was printed. It checks that the accepted reports allow each bound, that the `reports` cell alone rules out anything beyond it, and that the conflicts keep the rules above. It judges by src/plain.tests, which shares nothing with the search, and is itself compared with trying every weather over five hours.
+The main test draws whole runs (src/runs.tests), with and without `--rounded`, and with reports at odd times, wrong and missing reports, periods such as 90 minutes, and `--from` and `--to` anywhere. src/audit.tests then reads what was printed. It checks that the accepted reports allow each bound, that the `reports` cell alone rules out anything beyond it, and that the conflicts keep the rules above. It judges by src/plain.tests, which shares nothing with the search, and is itself compared with trying every weather over five hours, and every rainfall in eighths of a tenth over three.
 
-Drawn records last up to five days. test/large.py runs up to 30 years through the built program, but only checks that the bounds hold the real weather, that most periods are exact, that each conflict has a wrong report, and that nothing set aside is cited. test/wrong_reports.py checks that wrong reports don't slow a busy station down by much.
+Drawn records last up to five days. test/large.py runs up to 30 years through the built program, but only checks that the bounds hold the real weather, that most periods are exact, that each conflict has a wrong report, and that nothing set aside is cited. test/wrong_reports.py checks that wrong reports don't slow a busy station down by much. test/rounded.py runs a year of rounded totals, checks the bounds and conflicts against the real rain, and compares its time with that of unrounded ones.
 
 ## Size
-The input is held in memory. A year of reports from 1,000 stations, 11 million lines, took 25 s and 1.9 GB. Time grows in proportion to the length of the record, but with the square of three things:
+The input is held in memory. A year of reports from 1,000 stations, 11 million lines, took 25 s and 1.9 GB. Rounding made that no slower. A year of 1, 6, 12 and 24-hour totals renewed every hour took up to about three times as long with rounding as without, and under a second. Time grows in proportion to the length of the record, but with the square of three things:
 - How many totals overlap at once. A month of 24-hour totals renewed every five minutes took 12 s, or 20 s with one in a thousand wrong. Three days of them, renewed every minute, took two minutes.
 - The size of one conflict. One with 7,300 reports took 10 s.
 - How far a subtraction has to reach, since each row cites all of it. From 12-hour totals every six hours and a single 6-hour total, 400 days of unbroken rain gave a feed of 37 MB. Dry spells keep real ones shorter.
