@@ -1,4 +1,5 @@
-// Reads reports from CSV with the columns station, end, hours and amount, and lists of stations.
+// Reads reports from CSV with the columns station, end, hours, amount and perhaps correction, and
+// lists of stations.
 import csv
 import time
 import ./rain { Amount, Report, Window }
@@ -7,8 +8,8 @@ pub data Station {
   name: Text,
   // From the start of its first report to the end of its last, counting those marked as missing.
   extent: Window,
-  // Each different report, and the lines of the input that gave it.
-  lines: Map<Report, List<Int>> = Map(),
+  // Each different report, and the lines of the input that gave it. None of them was replaced.
+  lines: Map<Report, List<Int>>,
 }
 
 pub table Problem  | message: Str {
@@ -19,20 +20,30 @@ pub table Problem  | message: Str {
   bad_amount       | "the amount must be whole tenths of a millimeter, T for a trace or M for missing"
   negative_amount  | "the amount can't be negative"
   huge_amount      | "the amount is too large"
+  bad_correction   | "the correction must be yes, no or empty"
 }
 
 // Says what's wrong with each bad line.
 pub data InvalidInput { messages: List<Text> }
 
 // How many cells a row has, and where each column is among them.
-type Columns { count: Size, station: Size, end: Size, hours: Size, amount: Size }
+type Columns { count: Size, station: Size, end: Size, hours: Size, amount: Size, correction: Size? }
 
 // A line of the input. Its amount is none if the report is missing.
-type Row { station: Text, window: Window, amount: Amount? }
+type Row { station: Text, window: Window, amount: Amount?, is_correction: Bool }
+
+// What a station has sent so far. A correction may be anywhere in the input, so nothing is replaced
+// until all of it has been read.
+type Inbox {
+  extent: Window,
+  ordinary: Map<Report, List<Int>> = Map(),
+  corrections: Map<Report, List<Int>> = Map(),
+  corrected: Set<Window> = Set(),  // This includes the hours of totals that were withdrawn.
+}
 
 // Returns the stations in order of their names. One bad line makes the whole input invalid.
 pub fn read_stations(text: Str) -> List<Station> {
-  var stations = Map<Text, Station>(), messages = List<Text>()
+  var inboxes = Map<Text, Inbox>(), messages = List<Text>()
   {
     // `csv.named_reader` would refuse two other columns with the same name.
     var reader = csv.reader(text, ',')
@@ -43,12 +54,8 @@ pub fn read_stations(text: Str) -> List<Station> {
         continue
       }
 
-      edit station = stations.get_or_insert_by(row.station, () => Station {
-        name: row.station,
-        extent: row.window,
-      })
-
-      station.add(row, reader.line)
+      edit inbox = inboxes.get_or_insert_by(row.station, () => Inbox { extent: row.window })
+      inbox.add(row, reader.line)
     }
   } catch csv.ParseError(error) {
     messages.push("line {error.line}: {error.kind.message()}")
@@ -56,7 +63,7 @@ pub fn read_stations(text: Str) -> List<Station> {
 
   if not messages.is_empty() { fail InvalidInput { messages } }
   var sorted = List<Station>()
-  for _, station in take stations { sorted.push(station) }
+  for name, inbox in take inboxes { sorted.push(inbox.into_station(name)) }
   sorted.sort_by(station => station.name[..])
   sorted
 }
@@ -84,11 +91,13 @@ pub fn read_station_names(text: Str) -> Set<Text> {
   names
 }
 
-fn Station.add(edit self, row: Row, line: Int) {
+fn Inbox.add(edit self, row: Row, line: Int) {
   // A line adds its own report and loses none, and one that's missing adds nothing.
   claim every report: Report {
-    @lines.has(report)
-      == ((old @lines).has(report) or report.window == row.window and report.amount == row.amount)
+    (@ordinary.has(report) or @corrections.has(report))
+      == ((old @ordinary).has(report)
+        or (old @corrections).has(report)
+        or report.window == row.window and report.amount == row.amount)
   }
 
   @extent = Window {
@@ -96,9 +105,21 @@ fn Station.add(edit self, row: Row, line: Int) {
     end: max(@extent.end, row.window.end),
   }
 
+  if row.is_correction { @corrected.add(row.window) }
   if row.amount is some(amount) {
-    @lines.get_or_insert(Report { window: row.window, amount }, []).push(line)
+    edit lines = if row.is_correction { @corrections } else { @ordinary }
+    lines.get_or_insert(Report { window: row.window, amount }, []).push(line)
   }
+}
+
+// Corrections never replace one another, since only the order of the lines could say which is
+// newer.
+fn Inbox.into_station(take self, name: Str) -> Station {
+  Inbox { extent, ordinary, corrections, corrected } = take self
+  var lines = ordinary
+  lines.retain((report, _) => not corrected.has(report.window))
+  for report, numbers in take corrections { lines[report] = numbers }
+  Station { name, extent, lines }
 }
 
 fn find_columns(header: [Text]) -> Columns {
@@ -108,16 +129,21 @@ fn find_columns(header: [Text]) -> Columns {
     end: find_column(header, "end"),
     hours: find_column(header, "hours"),
     amount: find_column(header, "amount"),
+    correction: find_optional_column(header, "correction"),
   }
 }
 
 fn find_column(header: [Text], name: Str) -> Size {
+  find_optional_column(header, name)
+    else fail InvalidInput { messages: ["the header has no column named {name}"] }
+}
+
+fn find_optional_column(header: [Text], name: Str) -> Size? {
   if header.count(cell => cell.trim() == name) > 1 {
     fail InvalidInput { messages: ["the header has two columns named {name}"] }
   }
 
   header.find_where(cell => cell.trim() == name)
-    else fail InvalidInput { messages: ["the header has no column named {name}"] }
 }
 
 fn parse_row(cells: [Text], columns: Columns) -> Row {
@@ -136,7 +162,16 @@ fn parse_row(cells: [Text], columns: Columns) -> Row {
   hours = cells[columns.hours].trim().to_int() else fail Problem.bad_hours
   if hours is not 1 | 6 | 12 | 24 { fail Problem.bad_hours }
   amount = parse_amount(cells[columns.amount].trim())
-  Row { station, window: Window { start: end - 1h * hours, end }, amount }
+  is_correction = columns.correction is some(column) and parse_correction(cells[column].trim())
+  Row { station, window: Window { start: end - 1h * hours, end }, amount, is_correction }
+}
+
+fn parse_correction(cell: Str) -> Bool {
+  match cell {
+    "yes" => true
+    "no" | "" => false
+    else => fail Problem.bad_correction
+  }
 }
 
 // Every row, of reports or of a list, has as many cells as its header and names a station.

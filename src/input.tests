@@ -69,6 +69,53 @@ test "the same report under another offset is a repeat" {
   expect read_stations(header + rows)[0].lines.values() == [[2, 4]]
 }
 
+const marked_header = "station,end,hours,amount,correction\n"
+
+test "a correction replaces only the lines with its station, hours and end" {
+  rows = """
+    a,2027-01-09T06:00:00Z,6,1,
+    a,2027-01-09T06:00:00Z,6,2,no
+    a,2027-01-09T06:00:00Z,12,3,
+    a,2027-01-09T01:00:00Z,1,4,
+    a,2027-01-09T06:00:00.000001Z,6,5,
+    A,2027-01-09T06:00:00Z,6,6,
+    a,2027-01-09T01:00:00-05:00,6,7,yes
+    """
+  expect reports_in(marked_header + rows) == [
+    "A 6h@2027-01-09T06:00:00Z=6",
+    "a 1h@2027-01-09T01:00:00Z=4",
+    "a 12h@2027-01-09T06:00:00Z=3",
+    "a 6h@2027-01-09T06:00:00Z=7",
+    "a 6h@2027-01-09T06:00:00.000001Z=5",
+  ]
+}
+
+// The amounts that are left of lines for the same hours, each with its lines' numbers.
+fn amounts_left(cells: [Text]) -> List<(Text, List<Int>)> {
+  rows = cells.map(pair => "a,2027-01-09T06:00:00Z,6,{pair}\n").join("")
+  lines = read_stations(marked_header + rows)[0].lines
+  lines.map((report, numbers) => ("{report.amount}", numbers)).sorted()
+}
+
+test "a correction replaces ordinary lines above and below it, even with its own amount" {
+  expect amounts_left(["9,", "7,", "7,yes", "9,", "7,", "7,yes"]) == [("7", [4, 7])]
+  expect amounts_left(["9,", "M,yes", "9,"]).is_empty()
+}
+
+test "a correction never replaces another" {
+  expect amounts_left(["9,", "7,yes", "8,yes"]) == [("7", [3]), ("8", [4])]
+  expect amounts_left(["9,", "7,yes", "M,yes"]) == [("7", [3])]
+  expect amounts_left(["9,", "M,yes", "7,yes"]) == [("7", [4])]
+}
+
+test "a correction cell is yes, no or empty, with any spaces around it" {
+  expect amounts_left(["1,", "2, ", "3, no "]).size == 3
+  expect amounts_left(["1,", "2, yes "]) == [("2", [3])]
+  cell = each("Yes", "NO", "y", "1", "true", "M", "yes yes")
+  expect complaints_about(marked_header + "a,2027-01-09T06:00:00Z,6,1,{cell}")
+    == ["line 2: the correction must be yes, no or empty"]
+}
+
 table BadRow     | row: Str                                        | problem: Problem {
   too_few_cells  | "a,2027-01-09T06:00:00Z,6"                      | :wrong_cell_count
   decimal_comma  | "a,2027-01-09T06:00:00Z,6,1,5"                  | :wrong_cell_count
@@ -120,6 +167,8 @@ test "the header has to name each column once" {
     == ["the header has two columns named end"]
   expect complaints_about("station,end,hours,amount,amount\n")
     == ["the header has two columns named amount"]
+  expect complaints_about("correction,station,end,hours,amount, correction\n")
+    == ["the header has two columns named correction"]
   expect reports_in(header).is_empty()
 }
 

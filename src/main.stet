@@ -9,7 +9,8 @@ import ./input
 import ./periods { Schedule }
 
 // Turns stations' overlapping precipitation totals into a feed of consecutive periods. FILE, or
-// standard input, is CSV with the columns station, end, hours and amount.
+// standard input, is CSV with the columns station, end, hours and amount. A line with yes in the
+// optional column correction replaces the station's ordinary lines for the same hours and end.
 data Options {
   file: cli.FileOrDash?,
   period: periods.Length,       // the length of each period, such as 1h, 6h or 24h

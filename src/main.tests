@@ -303,6 +303,140 @@ test "no output overwrites the list of stations" with scenarios {
   })
 }
 
+const marked_header = "station,end,hours,amount,correction\n"
+
+test "a correction replaces a wrong total" with scenarios {
+  reports = marked_header + """
+    Oban,2027-01-08T06:00:00Z,6,100,
+    Oban,2027-01-08T12:00:00Z,12,35,no
+    Oban,2027-01-08T06:00:00Z,6,10,yes
+    """
+  expected = feed_header + """
+    Oban,2027-01-08T00:00:00Z,2027-01-08T06:00:00Z,exact,10,10,10,6h@2027-01-08T06:00:00Z=10,
+    Oban,2027-01-08T06:00:00Z,2027-01-08T12:00:00Z,exact,25,25,25,6h@2027-01-08T06:00:00Z=10 12h@2027-01-08T12:00:00Z=35,
+
+    """
+  with_tool(() => {
+    expect run_command("-p 6h", input: reports) == CommandResult { stdout: expected }
+  })
+}
+
+test "a correction is for one station's hours, in whatever offset" with scenarios {
+  reports = """
+    correction,station,end,hours,amount
+    ,Oban,2027-01-08T12:00:00Z,6,7
+    ,Oban,2027-01-08T12:00:00Z,12,35
+    ,Leeds,2027-01-08T12:00:00Z,6,7
+     yes ,Oban,2027-01-08T13:00:00+01:00,6,20
+    """
+  expected = feed_header + """
+    Leeds,2027-01-08T06:00:00Z,2027-01-08T12:00:00Z,exact,7,7,7,6h@2027-01-08T12:00:00Z=7,
+    Oban,2027-01-08T00:00:00Z,2027-01-08T06:00:00Z,exact,15,15,15,12h@2027-01-08T12:00:00Z=35 6h@2027-01-08T12:00:00Z=20,
+    Oban,2027-01-08T06:00:00Z,2027-01-08T12:00:00Z,exact,20,20,20,6h@2027-01-08T12:00:00Z=20,
+
+    """
+  with_tool(() => {
+    write_file("reports.csv", reports)
+    expect run_command("reports.csv -p 6h") == CommandResult { stdout: expected }
+  })
+}
+
+test "a correction with no amount withdraws the total" with scenarios {
+  reports = marked_header + """
+    Oban,2027-01-08T06:00:00Z,6,100,
+    Oban,2027-01-08T12:00:00Z,12,35,
+    Oban,2027-01-08T18:00:00Z,6,4,
+    Oban,2027-01-08T06:00:00Z,6,M,yes
+    Oban,2027-01-08T18:00:00Z,6,,yes
+    """
+  expected = feed_header + """
+    Oban,2027-01-08T00:00:00Z,2027-01-08T06:00:00Z,range,,0,35,12h@2027-01-08T12:00:00Z=35,
+    Oban,2027-01-08T06:00:00Z,2027-01-08T12:00:00Z,range,,0,35,12h@2027-01-08T12:00:00Z=35,
+    Oban,2027-01-08T12:00:00Z,2027-01-08T18:00:00Z,unknown,,0,,,
+
+    """
+  with_tool(() => {
+    expect run_command("-p 6h", input: reports) == CommandResult { stdout: expected }
+  })
+}
+
+test "a correction replaces several amounts, a missing report or nothing" with scenarios {
+  reports = marked_header + """
+    Leeds,2027-01-08T06:00:00Z,6,0,
+    Leeds,2027-01-08T06:00:00Z,6,3,
+    Leeds,2027-01-08T12:00:00Z,6,M,
+    Leeds,2027-01-08T06:00:00Z,6,T,yes
+    Leeds,2027-01-08T12:00:00Z,6,0,yes
+    Leeds,2027-01-08T18:00:00Z,6,9,yes
+    """
+  expected = feed_header + """
+    Leeds,2027-01-08T00:00:00Z,2027-01-08T06:00:00Z,exact,T,T,T,6h@2027-01-08T06:00:00Z=T,
+    Leeds,2027-01-08T06:00:00Z,2027-01-08T12:00:00Z,exact,0,0,0,6h@2027-01-08T12:00:00Z=0,
+    Leeds,2027-01-08T12:00:00Z,2027-01-08T18:00:00Z,exact,9,9,9,6h@2027-01-08T18:00:00Z=9,
+
+    """
+  with_tool(() => {
+    expect run_command("-p 6h", input: reports) == CommandResult { stdout: expected }
+  })
+}
+
+test "a wrong correction is set aside, and what it replaced doesn't come back" with scenarios {
+  reports = marked_header + """
+    Oban,2027-01-08T06:00:00Z,6,10,
+    Oban,2027-01-08T12:00:00Z,12,35,
+    Oban,2027-01-08T06:00:00Z,6,50,yes
+    """
+  expected = feed_header + """
+    Oban,2027-01-08T00:00:00Z,2027-01-08T06:00:00Z,unknown,,0,,,1
+    Oban,2027-01-08T06:00:00Z,2027-01-08T12:00:00Z,unknown,,0,,,1
+
+    """
+  with_tool(() => {
+    expect run_command("-p 6h", input: reports) == CommandResult {
+      exit_code: 1,
+      stdout: expected,
+      stderr: """
+        rainfeed: Oban, conflict 1: 6h@2027-01-08T06:00:00Z=50 (line 4), 12h@2027-01-08T12:00:00Z=35 (line 3)
+        rainfeed: 2 contradictory reports were set aside
+
+        """,
+    }
+  })
+}
+
+test "a station that rounds can correct a total too" with scenarios {
+  reports = marked_header + """
+    Oban,2027-01-08T06:00:00Z,6,10,
+    Oban,2027-01-08T12:00:00Z,12,3,
+    Oban,2027-01-08T12:00:00Z,12,35,yes
+    """
+  expected = feed_header + """
+    Oban,2027-01-08T00:00:00Z,2027-01-08T06:00:00Z,exact,10,10,10,6h@2027-01-08T06:00:00Z~10,
+    Oban,2027-01-08T06:00:00Z,2027-01-08T12:00:00Z,range,,24,26,6h@2027-01-08T06:00:00Z~10 12h@2027-01-08T12:00:00Z~35,
+
+    """
+  with_tool(() => {
+    expect run_command("-p 6h --rounded", input: reports) == CommandResult { stdout: expected }
+  })
+}
+
+test "a bad correction cell is refused, and so is a bad line that was replaced" with scenarios {
+  bad_cell = marked_header + """
+    Oban,2027-01-08T06:00:00Z,6,100,
+    Oban,2027-01-08T06:00:00Z,6,10,Yes
+    """
+  bad_amount = marked_header + """
+    Oban,2027-01-08T06:00:00Z,6,-10,
+    Oban,2027-01-08T06:00:00Z,6,10,yes
+    """
+  with_tool(() => {
+    expect run_command("-p 6h", input: bad_cell)
+      == refused("line 3: the correction must be yes, no or empty")
+    expect run_command("-p 6h", input: bad_amount)
+      == refused("line 2: the amount can't be negative")
+  })
+}
+
 const conflicts_header = "station,conflict,end,hours,amount,lines\n"
 
 test "the feed and the conflicts can be saved, and a clean run clears old conflicts"
