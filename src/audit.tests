@@ -87,7 +87,7 @@ pub fn check_run(run: Run, feed: Str, conflicts: Str) -> Int {
 
   for member in members { expect member.line_numbers == line_numbers_of(run, member) }
   for name in stations {
-    lines = run.lines.filter(line => line.station == name)
+    lines = run.lines.filter(line => line.station == name and not run.replaces(line))
     groups = groups_in(members.filter(member => member.station == name))
     check_station(lines, groups, rows.filter(row => row.station == name), run.precision)
   }
@@ -118,7 +118,12 @@ fn periods_of(run: Run, station: Str) -> List<Window> {
 fn line_numbers_of(run: Run, member: Member) -> List<Int> {
   var numbers = List<Int>(), number = 2
   for line in run.lines {
-    if line.station == member.station and line.report() == member.report { numbers.push(number) }
+    if line.station == member.station
+        and line.report() == member.report
+        and not run.replaces(line) {
+      numbers.push(number)
+    }
+
     number += line.station.lines().size
   }
 

@@ -8,7 +8,7 @@ import server/scenarios {
 import ./audit { moment_in, value_in }
 import ./model
 import ./rain { Precision }
-import ./runs { Habit, Run }
+import ./runs { Habit, Line, Run }
 import ./samples
 
 const header = "station,end,hours,amount\n"
@@ -579,6 +579,70 @@ test "with wrong reports too, the feed and the conflicts account for the whole i
     precision: each(Precision.all),
   )
   with_tool(() => { _ = audited_feed(drawn, is_honest: false) })
+}
+
+fn corrected_run(seed: u32, precision: Precision) -> Run {
+  var drawn = Run.draw(seed, :sparse, errors_in_hundred: 15, precision)
+  drawn.add_corrections(seed +% 1)
+  drawn
+}
+
+test "with corrections too, the output accounts for just the lines that weren't replaced" (
+  seed: u32,
+) with scenarios {
+  drawn = corrected_run(seed, each(Precision.all))
+  with_tool(() => { _ = audited_feed(drawn, is_honest: false) })
+}
+
+test "once every wrong total has been corrected, nothing is set aside" (seed: u32) with scenarios {
+  var drawn = Run.draw(seed, :sparse, errors_in_hundred: 50, precision: each(Precision.all))
+  for line in copy drawn.lines {
+    amount = model.amount_of(runs.fell(drawn.weather[line.station], line.window, drawn.precision))
+    if line.amount != amount {
+      drawn.lines.push(Line { ..line, amount, is_correction: true })
+    }
+  }
+
+  with_tool(() => { _ = audited_feed(drawn, is_honest: true) })
+}
+
+test "an amount that's been replaced has no effect" (seed: u32, amount: u32?) with scenarios {
+  drawn = corrected_run(seed, each(Precision.all))
+  var changed = copy drawn
+  for edit line in changed.lines {
+    if drawn.replaces(line) {
+      line.amount = amount.map(tenths => rain.Amount.of_tenths(tenths))
+    }
+  }
+
+  with_tool(() => {
+    expect run_command(drawn.arguments(), input: changed.input())
+      == run_command(drawn.arguments(), input: drawn.input())
+  })
+}
+
+test "corrections give the feed that deleting by hand does, whatever the order and repeats" (
+  seed: u32,
+) with scenarios {
+  drawn = corrected_run(seed, each(Precision.all))
+  kept = drawn.lines.filter(line => not drawn.replaces(line))
+  by_hand = Run { ..drawn, lines: kept.map(line => Line { ..line, is_correction: false }) }
+  mixed = Run { ..drawn, lines: drawn.lines.reversed() + drawn.lines.last_items(20) }
+  with_tool(() => {
+    expected = run_command(drawn.arguments(), input: by_hand.input())
+    for variant in [drawn, mixed] {
+      outcome = run_command(drawn.arguments(), input: variant.input())
+      expect (outcome.exit_code, outcome.stdout) == (expected.exit_code, expected.stdout)
+    }
+  })
+}
+
+test "a correction column with no corrections changes nothing" (seed: u32) with scenarios {
+  drawn = Run.draw(seed, :sparse, errors_in_hundred: 15, precision: each(Precision.all))
+  with_tool(() => {
+    expect run_command(drawn.arguments(), input: drawn.input(force_column: true))
+      == run_command(drawn.arguments(), input: drawn.input())
+  })
 }
 
 // The rows of the feed and then of the conflicts.

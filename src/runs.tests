@@ -6,7 +6,7 @@ import ./rain { Precision, Report, Window }
 import ./weather { Shower }
 
 // A line of the input. Its amount is none if the report is missing.
-pub data Line { station: Text, window: Window, amount: rain.Amount? }
+pub data Line { station: Text, window: Window, amount: rain.Amount?, is_correction: Bool = false }
 
 pub data Run {
   precision: Precision,
@@ -43,6 +43,30 @@ pub fn Run.draw(seed: u32, habit: Habit, errors_in_hundred: Int, precision: Prec
   from = if rng.below(2) == 0 { some(start) } else { none }
   to = if rng.below(2) == 0 { some(start + length * rng.between(1, 12)) } else { none }
   Run { precision, weather, lines, length, from, to }
+}
+
+// Adds corrections anywhere among the lines. They may be true, made up or withdrawals, and some are
+// for the same hours as another, or have nothing to replace.
+pub fn Run.add_corrections(edit self, seed: u32) {
+  var rng = random.new(seed), corrections = List<Line>()
+  for edit line in @lines {
+    if rng.below(10) == 0 { line.is_correction = true }
+    for _ in 0..pick(edit rng, [0, 0, 0, 0, 1, 2]) {
+      value = fell(@weather[line.station], line.window, @precision) + pick(edit rng, [0, 0, 0, 1])
+      amount = if rng.below(4) == 0 { none } else { some(model.amount_of(value)) }
+      corrections.push(Line { ..line, amount, is_correction: true })
+    }
+  }
+
+  @lines.append(corrections)
+  rng.shuffle(edit @lines)
+}
+
+pub fn Run.replaces(self, line: Line) -> Bool {
+  not line.is_correction
+    and @lines.any(
+      other => other.is_correction and other.station == line.station and other.window == line.window
+    )
 }
 
 fn pick(edit rng: Rng, choices: [Int]) -> Int { choices[rng.below(choices.size)] }
@@ -98,9 +122,16 @@ pub fn Run.arguments(self) -> Text {
   arguments
 }
 
-pub fn Run.input(self) -> Text {
-  var text = "station,end,hours,amount\n"
-  for line in @lines {
+// There's a correction column only if it's needed or asked for.
+pub fn Run.input(self, force_column: Bool = false) -> Text {
+  has_column = force_column or @lines.any(line => line.is_correction)
+  var text = if has_column { "correction," } else { "" }
+  text.add("station,end,hours,amount\n")
+  for index, line in @lines {
+    if has_column {
+      text.add(if line.is_correction { "yes," } else { ["no,", ","][index % 2] })
+    }
+
     hours = (line.window.end - line.window.start) / 1h
     amount = match line.amount {
       none => "M"
