@@ -39,6 +39,34 @@ type Inbox {
   ordinary: Map<Report, List<Int>> = Map(),
   corrections: Map<Report, List<Int>> = Map(),
   corrected: Set<Window> = Set(),  // This includes the hours of totals that were withdrawn.
+  received: ProofOnly<List<Row>> = proof_only([]),
+}
+  // It has the report of each line that it received, and no other. A missing report adds none.
+  claim are_given_by(@ordinary, @received, is_correction: false)
+  claim are_given_by(@corrections, @received, is_correction: true)
+  claim every window: Window { @corrected.has(window) == is_corrected(window, @received) }
+
+spec fn Row.gives(self, report: Report) -> Bool {
+  @window == report.window and @amount == report.amount
+}
+
+spec fn is_corrected(window: Window, rows: [Row]) -> Bool {
+  any row in rows { row.is_correction and row.window == window }
+}
+
+spec fn are_given_by(reports: Map<Report, List<Int>>, rows: [Row], is_correction: Bool) -> Bool {
+  every report: Report {
+    reports.has(report)
+      == any row in rows { row.is_correction == is_correction and row.gives(report) }
+  }
+}
+
+spec fn is_replaced(row: Row, rows: [Row]) -> Bool {
+  not row.is_correction and is_corrected(row.window, rows)
+}
+
+spec fn stands(report: Report, rows: [Row]) -> Bool {
+  any row in rows { row.gives(report) and not is_replaced(row, rows) }
 }
 
 // Returns the stations in order of their names. One bad line makes the whole input invalid.
@@ -92,14 +120,9 @@ pub fn read_station_names(text: Str) -> Set<Text> {
 }
 
 fn Inbox.add(edit self, row: Row, line: Int) {
-  // A line adds its own report and loses none, and one that's missing adds nothing.
-  claim every report: Report {
-    (@ordinary.has(report) or @corrections.has(report))
-      == ((old @ordinary).has(report)
-        or (old @corrections).has(report)
-        or report.window == row.window and report.amount == row.amount)
-  }
+  claim @received == old @received + [row]
 
+  @received = proof_only(@received + [row])
   @extent = Window {
     start: min(@extent.start, row.window.start),
     end: max(@extent.end, row.window.end),
@@ -115,11 +138,43 @@ fn Inbox.add(edit self, row: Row, line: Int) {
 // Corrections never replace one another, since only the order of the lines could say which is
 // newer.
 fn Inbox.into_station(take self, name: Str) -> Station {
-  Inbox { extent, ordinary, corrections, corrected } = take self
+  // A station's reports are just those of its lines that weren't replaced.
+  claim every report: Report { result.lines.has(report) == stands(report, old @received) }
+
+  Inbox { extent, ordinary, corrections, corrected, .. } = take self
   var lines = ordinary
   lines.retain((report, _) => not corrected.has(report.window))
+  prove every report: Report {
+    lines.has(report) == ((old @ordinary).has(report) and not corrected.has(report.window))
+  }
+
   for report, numbers in take corrections { lines[report] = numbers }
+  prove every report: Report {
+    lines.has(report)
+      == ((old @corrections).has(report)
+        or (old @ordinary).has(report) and not corrected.has(report.window))
+  }
+
   Station { name, extent, lines }
+}
+
+// Replaced lines can be changed, added or left out, and any lines moved or repeated, without
+// changing a station's reports.
+pub proof fn replaced_lines_have_no_effect(rows: [Row], others: [Row], report: Report) {
+  require every row in rows { others.has(row) or is_replaced(row, rows) }
+  require every row in others { rows.has(row) or is_replaced(row, others) }
+
+  claim stands(report, rows) == stands(report, others)
+}
+
+// A correction is never lost, and neither is a total for hours that no correction names.
+pub proof fn no_other_report_is_lost(rows: [Row], row: Row, report: Report) {
+  require rows.has(row), row.gives(report)
+
+  claim if row.is_correction { stands(report, rows) }
+  claim if every other in rows { not other.is_correction or other.window != row.window } {
+    stands(report, rows)
+  }
 }
 
 fn find_columns(header: [Text]) -> Columns {
@@ -156,6 +211,13 @@ fn parse_row(cells: [Text], columns: Columns) -> Row {
   }
 
   claim if succeeds { result.amount == parse_amount(cells[columns.amount].trim()) }
+
+  // A line is a correction just when it says yes, and is refused if it says anything but that, no
+  // or nothing.
+  claim if succeeds {
+    mark = if columns.correction is some(column) { cells[column].trim() } else { "" }
+    result.is_correction == (mark == "yes") and mark is "yes" | "no" | ""
+  }
 
   station = parse_station(cells, columns.count, columns.station)
   end = time.parse(cells[columns.end].trim()) else fail Problem.bad_end
