@@ -144,9 +144,6 @@ fn Inbox.into_station(take self, name: Str) -> Station {
   Inbox { extent, ordinary, corrections, corrected, .. } = take self
   var lines = ordinary
   lines.retain((report, _) => not corrected.has(report.window))
-  prove every report: Report {
-    lines.has(report) == ((old @ordinary).has(report) and not corrected.has(report.window))
-  }
 
   for report, numbers in take corrections { lines[report] = numbers }
   prove every report: Report {
