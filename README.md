@@ -49,6 +49,7 @@ It's CSV in UTF-8, with these columns in any order. Other columns are ignored.
 - `end` is when the total's hours ended, in RFC 3339 with an offset. It needn't be on the hour.
 - `hours` is 1, 6, 12 or 24.
 - `amount` is whole tenths of a millimeter, with `0` for dry and `T` for a trace. `M` or an empty cell is a missing report.
+- `correction` is optional. `yes` marks a [correction](#corrections), and `no` or an empty cell an ordinary line. Anything else, even `Yes`, is a bad line.
 
 ## The feed
 Amounts are ordered as `0`, `T`, `1`, `2` and so on, and times are in UTC. A period's amount is from `min` to `max`, both included.
@@ -65,6 +66,18 @@ Ranges in neighboring periods depend on one another, so adding them up gives loo
 
 `reports` lists the reports that the bounds follow from, each as `HOURSh@END=AMOUNT`, or with `~` if the station rounds. `conflicts` lists the numbers of the station's conflicts that overlap the period. A conflict is a group of reports that can't all be true, though they could be without any one of them. None of its reports is used. A report that's in several conflicts is the first one to check.
 
+## Corrections
+To correct a total, add a line with `yes` in the `correction` column:
+
+    station,end,hours,amount,correction
+    Oban,2027-01-08T06:00:00Z,6,100,
+    Oban,2027-01-08T06:00:00Z,6,10,yes
+
+It replaces every ordinary line with the same station, `hours` and `end`, in whatever offset that's written, and whether the line is above or below it. It replaces nothing else, not even a longer total with the same end. A replaced line is no longer a report, so it's never cited or in a conflict, but it still has to be a good line.
+- A correction whose amount is `M` or empty withdraws the total, which leaves a missing report.
+- A correction with nothing to replace is taken as it is.
+- A correction is cited, and can be set aside, like any other report. If it's set aside, the replaced amount doesn't come back.
+
 ## Stations that round
 Unless you say otherwise, a station's totals have to add up exactly, and traces add nothing. At a station that rounds, rain falls in any fraction of a tenth, and a half rounds up:
 - `0` is no rain at all.
@@ -78,14 +91,19 @@ In `reports` cells and on standard error, these stations' reports have `~` in pl
 The list for `--rounded-stations` is CSV with a `station` column, and is read by the input's rules. It may be empty below its header, repeat a name, or name stations that aren't in the input. So a name that's misspelled isn't noticed, and that station is taken not to round. A list that can't be read or has a bad line is refused, and so is a run that would overwrite it.
 
 ## Take care
+- **A correction doesn't replace another correction,** since the order of the lines means nothing. Two with different amounts for the same hours conflict. If one has an amount and the other withdraws the total, the amount stands, with no warning. So when a station corrects or withdraws a correction, delete the outdated one, or change its `yes` to `no`.
 - **A spreadsheet may run a station's name.** Names are written as they were given, so `=1+1` becomes a formula, as can a name that starts with `+`, `-` or `@`. If you don't trust the names, import the feed and the conflicts as text.
 - **The feed and the conflicts can get out of step.** Each is saved by itself, the conflicts first. After a failed save, a crash or two runs at once, the feed's conflict numbers can point to the wrong groups or to none, until the next run.
 - **A last line that's cut short can go unnoticed.** It needn't end in a line break, so `125` cut to `1` is published as exactly 1. Make sure that a file is whole before you pass it in.
-- **Times are kept only to the microsecond.** Finer digits are dropped, and a leap second counts as the second after it. Two totals whose ends differ by only that are for the same hours, and conflict unless their amounts match.
+- **Times are kept only to the microsecond.** Finer digits are dropped, and a leap second counts as the second after it. Two totals whose ends differ by only that are for the same hours, and conflict unless their amounts match or one corrects the other.
 
 ## What's proved and what's tested
 ### Proved
-These hold for every input and any weather, at stations that round and at those that don't. They start from each station's reports as they were read, and end at a row's cells, before those are written as CSV. src/weather.stet defines what it means for a report to be true. At a station that rounds, rain may fall in fractions as small as you like, and "the amount that fell" is that rain, rounded once with a half going up.
+These hold for every input and any weather, at stations that round and at those that don't. They start from each station's lines as they were read, and end at a row's cells, before those are written as CSV. src/weather.stet defines what it means for a report to be true. At a station that rounds, rain may fall in fractions as small as you like, and "the amount that fell" is that rain, rounded once with a half going up.
+
+Corrections:
+- A station's reports are just those of its lines that weren't replaced. A line is replaced just when it's ordinary and a correction has the same hours and end. So no correction is lost, and nor is a total for other hours.
+- Changing, adding or leaving out replaced lines doesn't change which reports a station has, and nor does moving or repeating any line.
 
 Bounds:
 - If the reports cited for a period are true, the amount that fell is within its bounds, and an exact amount is the one that fell. That includes telling a trace from dry weather.
@@ -104,7 +122,7 @@ Periods and rows:
 - A row's `start`, `end`, `min` and `max` read back as the estimate's own. It's called `exact`, and has an `amount`, just when its bounds meet.
 
 Reading and writing:
-- A line that's read gives the end, the hours and the amount that its cells say. `M` or an empty cell is never read as an amount.
+- A line that's read gives the end, the hours and the amount that its cells say. `M` or an empty cell is never read as an amount. It's a correction just when its `correction` cell says `yes`, and it isn't read if that says anything but `yes`, `no` or nothing.
 - Nothing is saved, or printed to standard output, until the options, the list of stations and the whole input have passed. A run with both rounding options is refused. A run that writes its output exits with 1 if there were conflicts, and with 0 if there were none.
 
 ### Checked on every run
@@ -116,17 +134,18 @@ A search that found nothing would keep every proved rule, so these matter as muc
 - Every contradiction is found, so the accepted reports agree. No conflict has a needless member, and the accepted reports rule out no report of the input.
 - Good input and options are accepted, and each output goes where it was asked for. No output overwrites the input or the other output (test/files.py), or the list of stations (test/run.sh).
 - Passing the options in and the exit code out, splitting the input into lines and cells, finding the columns by name, gathering the lines by station, and finding how far they reach.
+- A conflict never lists the number of a replaced line. A replaced amount changes nothing that's written, and nor does a `correction` column with no corrections. Of those, only which reports a station has is proved.
 - Reading the names from the list of stations, and refusing a bad list.
 - The text of the `reports` and `conflicts` cells and of the statuses other than `exact`, the list of conflicts, and writing the CSV.
-- The feed is the same for any order of lines, repeats or other stations, whether or not those round. Of that, it's proved only that sorting a station's reports forgets their order and repeats.
+- The feed is the same for any order of lines, repeats or other stations, whether or not those round. Of that, it's proved only that applying a station's corrections and sorting its reports forget their order and repeats.
 - A saved feed is the old one or the new one after a crash, a power cut or two runs at once.
 
-The main test draws whole runs (src/runs.tests), with and without `--rounded`, and with reports at odd times, wrong and missing reports, periods such as 90 minutes, and `--from` and `--to` anywhere. src/audit.tests then reads what was printed. It checks that the accepted reports allow each bound, that the `reports` cell alone rules out anything beyond it, and that the conflicts keep the rules above. It judges by src/plain.tests, which shares nothing with the search, and is itself compared with trying every weather over five hours, and every rainfall in eighths of a tenth over three.
+The main test draws whole runs (src/runs.tests), with and without `--rounded`, and with reports at odd times, wrong and missing reports, corrections, periods such as 90 minutes, and `--from` and `--to` anywhere. src/audit.tests then reads what was printed. It checks that the accepted reports allow each bound, that the `reports` cell alone rules out anything beyond it, and that the conflicts keep the rules above. It judges by src/plain.tests, which shares nothing with the search, and is itself compared with trying every weather over five hours, and every rainfall in eighths of a tenth over three.
 
-Drawn records last up to five days. test/large.py runs up to 30 years through the built program, but only checks that the bounds hold the real weather, that most periods are exact, that each conflict has a wrong report, and that nothing set aside is cited. test/wrong_reports.py checks that wrong reports don't slow a busy station down by much. test/rounded.py runs a year of rounded totals, checks the bounds and conflicts against the real rain, and compares its time with that of unrounded ones.
+Drawn records last up to five days. test/large.py runs up to 30 years through the built program, but only checks that the bounds hold the real weather, that most periods are exact, that each conflict has a wrong report, and that nothing set aside is cited. test/wrong_reports.py checks that wrong reports don't slow a busy station down by much. test/rounded.py runs a year of rounded totals, checks the bounds and conflicts against the real rain, and compares its time with that of unrounded ones. test/corrections.py checks that 30 years with some or all totals corrected give the feed of a record that was right to begin with, in not much more time.
 
 ## Size
-The input is held in memory. A year of reports from 1,000 stations, 11 million lines, took 25 s and 1.9 GB. Rounding made that no slower. A year of 1, 6, 12 and 24-hour totals renewed every hour took up to about three times as long with rounding as without, and under a second. Time grows in proportion to the length of the record, but with the square of three things:
+The input is held in memory. A year of reports from 1,000 stations, 11 million lines, took 25 s and 1.9 GB. Rounding made that no slower, and nor did correcting one total in a hundred. Correcting every one, which doubles the lines, took about a quarter longer and 4.7 GB. A year of 1, 6, 12 and 24-hour totals renewed every hour took up to about three times as long with rounding as without, and under a second. Time grows in proportion to the length of the record, but with the square of three things:
 - How many totals overlap at once. A month of 24-hour totals renewed every five minutes took 12 s, or 20 s with one in a thousand wrong. Three days of them, renewed every minute, took two minutes.
 - The size of one conflict. One with 7,300 reports took 10 s.
 - How far a subtraction has to reach, since each row cites all of it. From 12-hour totals every six hours and a single 6-hour total, 400 days of unbroken rain gave a feed of 37 MB. Dry spells keep real ones shorter.
