@@ -99,10 +99,10 @@ The list for `--rounded-stations` is CSV with a `station` column, and is read by
 
 ## What's proved and what's tested
 ### Proved
-These hold for every input and any weather, at stations that round and at those that don't. They start from each station's lines as they were read, and end at a row's cells, before those are written as CSV. src/weather.stet defines what it means for a report to be true. At a station that rounds, rain may fall in fractions as small as you like, and "the amount that fell" is that rain, rounded once with a half going up.
+These hold for every input and any weather, at stations that round and at those that don't. They start from each station's lines as they were read, and end at the values in a row. Splitting up the input and writing the CSV are [only tested](#only-tested), and so is the text of the `reports` and `conflicts` cells. src/weather.stet defines what it means for a report to be true. At a station that rounds, rain may fall in fractions as small as you like, and "the amount that fell" is that rain, rounded once with a half going up.
 
 Corrections:
-- A station's reports are just those of its lines that weren't replaced. A line is replaced just when it's ordinary and a correction has the same hours and end. So no correction is lost, and nor is a total for other hours.
+- A station's reports are just those of its lines that weren't replaced. A line is replaced just when it's ordinary and a correction has the same hours and end. So a total for other hours is never replaced, and nor is a correction's amount, [even by a later withdrawal](#take-care).
 - Changing, adding or leaving out replaced lines doesn't change which reports a station has, and nor does moving or repeating any line.
 
 Bounds:
@@ -117,13 +117,14 @@ Conflicts:
 
 Periods and rows:
 - A station's periods have the length that was asked for, and follow one another with no gap. They start at `--from` and end at `--to`, or else are the fewest that reach as far as its lines do.
-- Every station gets one row for each of its periods, in order, with the estimate for that period.
-- A station's conflicts and bounds allow for rounding just when `--rounded` is given, or its name is among those that were read from the list.
-- A row's `start`, `end`, `min` and `max` read back as the estimate's own. It's called `exact`, and has an `amount`, just when its bounds meet.
+- Every station gets one row for each of its periods, in order, with the bounds for that period.
+- With `--rounded`, every station's conflicts and bounds allow for rounding. Otherwise just those of the listed stations do. That the list has just the names in the `--rounded-stations` file, and is empty without one, is only tested.
+- A row's `start` and `end` are its period's, and its `min` and `max` are the bounds that were worked out. It's called `exact`, and has an `amount`, just when its bounds meet.
 
 Reading and writing:
-- A line that's read gives the end, the hours and the amount that its cells say. `M` or an empty cell is never read as an amount. It's a correction just when its `correction` cell says `yes`, and it isn't read if that says anything but `yes`, `no` or nothing.
-- Nothing is saved, or printed to standard output, until the options, the list of stations and the whole input have passed. A run with both rounding options is refused. A run that writes its output exits with 1 if there were conflicts, and with 0 if there were none.
+- A line that's read gives the end, the hours and the amount that its cells say. `M` or an empty cell is never read as an amount. It's a correction just when its `correction` cell says `yes`, and it's a bad line if that says anything but `yes`, `no` or nothing.
+- Nothing is saved, and no feed is printed, until the options, the list of stations and the input have been checked. A run with both rounding options is refused. That any other bad option or line stops the run is only tested.
+- A run that writes its output exits with 1 if there were conflicts, and with 0 if there were none.
 
 ### Checked on every run
 The search for the best reports isn't proved. Each chain of reports that it proposes is checked by the proved code that works out the bound or the conflict from it, and a bad chain would stop the program. Nothing proves that it never stops that way, or that the search ends.
@@ -132,10 +133,11 @@ The search for the best reports isn't proved. Each chain of reports that it prop
 A search that found nothing would keep every proved rule, so these matter as much:
 - Bounds are the narrowest possible, so every amount that can be exact is. At a station that rounds, a period with just the hours of an accepted report is exact, and cites it alone.
 - Every contradiction is found, so the accepted reports agree. No conflict has a needless member, and the accepted reports rule out no report of the input.
-- Good input and options are accepted, and each output goes where it was asked for. No output overwrites the input or the other output (test/files.py), or the list of stations (test/run.sh).
+- Good input and options are accepted, and bad ones are refused, so a bad line is never just skipped.
+- Each output goes where it was asked for. No output overwrites the input or the other output (test/files.py), or the list of stations (test/run.sh).
 - Passing the options in and the exit code out, splitting the input into lines and cells, finding the columns by name, gathering the lines by station, and finding how far they reach.
 - A conflict never lists the number of a replaced line. A replaced amount changes nothing that's written, and nor does a `correction` column with no corrections. Of those, only which reports a station has is proved.
-- Reading the names from the list of stations, and refusing a bad list.
+- Reading the names from the list of stations, passing them on, and refusing a bad list.
 - The text of the `reports` and `conflicts` cells and of the statuses other than `exact`, the list of conflicts, and writing the CSV.
 - The feed is the same for any order of lines, repeats or other stations, whether or not those round. Of that, it's proved only that applying a station's corrections and sorting its reports forget their order and repeats.
 - A saved feed is the old one or the new one after a crash, a power cut or two runs at once.
