@@ -360,6 +360,65 @@ test "a correction with no amount withdraws the total" with scenarios {
   })
 }
 
+test "a corrected total can be withdrawn" with scenarios {
+  reports = marked_header + """
+    Oban,2027-01-08T06:00:00Z,6,100,
+    Oban,2027-01-08T06:00:00Z,6,10,yes
+    Oban,2027-01-08T06:00:00Z,6,M,yes
+    """
+  expected = feed_header + "Oban,2027-01-08T00:00:00Z,2027-01-08T06:00:00Z,unknown,,0,,,\n"
+  with_tool(() => {
+    expect run_command("-p 6h", input: reports) == CommandResult { stdout: expected }
+  })
+}
+
+test "a withdrawal replaces the corrections below it, but only for its own hours" with scenarios {
+  reports = marked_header + """
+    Oban,2027-01-08T07:00:00+01:00,6,,yes
+    Oban,2027-01-08T06:00:00Z,6,10,yes
+    Oban,2027-01-08T06:00:00Z,6,12,yes
+    Oban,2027-01-08T12:00:00Z,12,35,
+    Leeds,2027-01-08T06:00:00Z,6,10,yes
+    Leeds,2027-01-08T06:00:00Z,6,M,no
+    Leeds,2027-01-08T06:00:00Z,1,M,yes
+    """
+  expected = feed_header + """
+    Leeds,2027-01-08T00:00:00Z,2027-01-08T06:00:00Z,exact,10,10,10,6h@2027-01-08T06:00:00Z=10,
+    Oban,2027-01-08T00:00:00Z,2027-01-08T06:00:00Z,range,,0,35,12h@2027-01-08T12:00:00Z=35,
+    Oban,2027-01-08T06:00:00Z,2027-01-08T12:00:00Z,range,,0,35,12h@2027-01-08T12:00:00Z=35,
+
+    """
+  with_tool(() => {
+    expect run_command("-p 6h", input: reports) == CommandResult { stdout: expected }
+  })
+}
+
+test "two corrections with different amounts conflict" with scenarios {
+  reports = marked_header + """
+    Oban,2027-01-08T06:00:00Z,6,100,
+    Oban,2027-01-08T06:00:00Z,6,10,yes
+    Oban,2027-01-08T06:00:00Z,6,12,yes
+    Oban,2027-01-08T12:00:00Z,6,4,yes
+    Oban,2027-01-08T12:00:00Z,6,40,
+    """
+  expected = feed_header + """
+    Oban,2027-01-08T00:00:00Z,2027-01-08T06:00:00Z,unknown,,0,,,1
+    Oban,2027-01-08T06:00:00Z,2027-01-08T12:00:00Z,exact,4,4,4,6h@2027-01-08T12:00:00Z=4,
+
+    """
+  with_tool(() => {
+    expect run_command("-p 6h", input: reports) == CommandResult {
+      exit_code: 1,
+      stdout: expected,
+      stderr: """
+        rainfeed: Oban, conflict 1: 6h@2027-01-08T06:00:00Z=10 (line 3), 6h@2027-01-08T06:00:00Z=12 (line 4)
+        rainfeed: 2 contradictory reports were set aside
+
+        """,
+    }
+  })
+}
+
 test "a correction replaces several amounts, a missing report or nothing" with scenarios {
   reports = marked_header + """
     Leeds,2027-01-08T06:00:00Z,6,0,
