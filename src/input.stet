@@ -54,6 +54,12 @@ spec fn is_corrected(window: Window, rows: [Row]) -> Bool {
   any row in rows { row.is_correction and row.window == window }
 }
 
+spec fn is_withdrawn(window: Window, rows: [Row]) -> Bool {
+  any row in rows {
+    row.is_correction and row.amount is none and row.window == window
+  }
+}
+
 spec fn are_given_by(reports: Map<Report, List<Int>>, rows: [Row], is_correction: Bool) -> Bool {
   every report: Report {
     reports.has(report)
@@ -62,7 +68,11 @@ spec fn are_given_by(reports: Map<Report, List<Int>>, rows: [Row], is_correction
 }
 
 spec fn is_replaced(row: Row, rows: [Row]) -> Bool {
-  not row.is_correction and is_corrected(row.window, rows)
+  if row.is_correction {
+    row.amount is not none and is_withdrawn(row.window, rows)
+  } else {
+    is_corrected(row.window, rows)
+  }
 }
 
 spec fn stands(report: Report, rows: [Row]) -> Bool {
@@ -141,6 +151,9 @@ fn Inbox.into_station(take self, name: Str) -> Station {
   // A station's reports are just those of its lines that weren't replaced.
   claim every report: Report { result.lines.has(report) == stands(report, old @received) }
 
+  // Nothing is left of a total that was withdrawn.
+  claim every report, _ in result.lines { not is_withdrawn(report.window, old @received) }
+
   Inbox { extent, ordinary, corrections, corrected, .. } = take self
   var lines = ordinary
   lines.retain((report, _) => not corrected.has(report.window))
@@ -164,11 +177,12 @@ pub proof fn replaced_lines_have_no_effect(rows: [Row], others: [Row], report: R
   claim stands(report, rows) == stands(report, others)
 }
 
-// A correction is never lost, and neither is a total for hours that no correction names.
+// A correction is only lost to a withdrawal, and a total for hours that no correction names is
+// never lost.
 pub proof fn no_other_report_is_lost(rows: [Row], row: Row, report: Report) {
   require rows.has(row), row.gives(report)
 
-  claim if row.is_correction { stands(report, rows) }
+  claim if row.is_correction and not is_withdrawn(row.window, rows) { stands(report, rows) }
   claim if every other in rows { not other.is_correction or other.window != row.window } {
     stands(report, rows)
   }

@@ -102,10 +102,11 @@ test "a correction replaces ordinary lines above and below it, even with its own
   expect amounts_left(["9,", "M,yes", "9,"]).is_empty()
 }
 
-test "a correction never replaces another" {
+test "a correction is only replaced by a withdrawal" {
   expect amounts_left(["9,", "7,yes", "8,yes"]) == [("7", [3]), ("8", [4])]
-  expect amounts_left(["9,", "7,yes", "M,yes"]) == [("7", [3])]
-  expect amounts_left(["9,", "M,yes", "7,yes"]) == [("7", [4])]
+  expect amounts_left(["9,", "7,yes", "M,"]) == [("7", [3])]
+  expect amounts_left(["9,", "7,yes", "M,yes"]).is_empty()
+  expect amounts_left(["9,", "M,yes", "7,yes"]).is_empty()
 }
 
 test "a correction cell is yes, no or empty, with any spaces around it" {

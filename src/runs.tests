@@ -62,11 +62,14 @@ pub fn Run.add_corrections(edit self, seed: u32) {
   rng.shuffle(edit @lines)
 }
 
+// A correction replaces the ordinary lines for its hours, and a withdrawal replaces every amount.
 pub fn Run.replaces(self, line: Line) -> Bool {
-  not line.is_correction
-    and @lines.any(
-      other => other.is_correction and other.station == line.station and other.window == line.window
-    )
+  @lines.any(
+    other => other.is_correction
+      and other.station == line.station
+      and other.window == line.window
+      and (not line.is_correction or other.amount is none and line.amount is not none)
+  )
 }
 
 fn pick(edit rng: Rng, choices: [Int]) -> Int { choices[rng.below(choices.size)] }
