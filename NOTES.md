@@ -1,10 +1,7 @@
 # Notes
 
 ## Open questions about the spec
-The ticket says that a correction replaces what was sent "before". But a line doesn't say when it was sent, and by rule 7 its place in the input can't count. So rule 7 is kept in these three cases. Is each what you want? Letting the last line win would mean giving up rule 7, or adding a column for when a line was sent.
-- **A correction above an ordinary line for the same hours** still replaces it.
-- **Two corrections with different amounts for the same hours** don't replace each other. They conflict, and both are set aside until the outdated one is deleted or unmarked.
-- **A withdrawal and a correction with an amount for the same hours** don't replace each other either. The amount stands, as it does beside any missing report, and nothing warns of it. So to withdraw a correction, it has to be deleted or unmarked too.
+None.
 
 ## Rules that must always hold
 1. If the reports that a period cites are true, the rain that really fell is within its published bounds, once it's rounded if the station rounds. So a long total is never spread over its hours.
@@ -16,14 +13,14 @@ The ticket says that a correction replaces what was sent "before". But a line do
 7. The order of the input's lines, repeated lines, other stations' reports and whether those stations round don't change a station's periods or conflicts.
 8. Every report of the input is either accepted or in a conflict, and never both. The accepted reports agree, and a period cites only its own station's.
 9. A station's periods have one length and follow one another with no gap, and each has one row.
-10. An amount that's been replaced has no effect on the feed or the conflicts. A replaced line isn't a report, in any of these rules.
+10. An amount that's been replaced or withdrawn has no effect on the feed or the conflicts, whatever the order of the lines. A replaced line isn't a report, in any of these rules.
 11. Good input with no corrections gives the same feed and conflicts with or without a `correction` column, and as it did before there were corrections.
 
 ## Settled by the owner
 - "No measurable rain, but perhaps a trace" is two values, so it isn't exact.
 - At a station that doesn't round, traces never add up to a tenth, and totals that disagree by one tenth contradict each other.
 - No report wins by being later, shorter or in the majority. Groups are set aside whole, in order of time, until the rest agree. So is any further group that contradicts one of their members on its own.
-- A line with `yes` in its `correction` cell replaces the ordinary lines with the same station, hours and end, and nothing else. If its amount is missing, it withdraws them. It's otherwise a report like any other, and if it's set aside, what it replaced doesn't come back.
+- A line with `yes` in its `correction` cell replaces the ordinary lines with the same station, hours and end, above or below it. If its amount is missing, it's a withdrawal, and replaces the corrections' amounts for those hours too. It replaces nothing else. It's otherwise a report like any other, and if it's set aside, what it replaced doesn't come back.
 - A replaced line still has to be a good line. Two amounts for the same hours, of which neither is replaced, are a contradiction.
 - Station names are written as they were given, even one that a spreadsheet would run as a formula.
 - The feed and the conflicts are each saved by itself, the conflicts first.

@@ -73,8 +73,8 @@ To correct a total, add a line with `yes` in the `correction` column:
     Oban,2027-01-08T06:00:00Z,6,100,
     Oban,2027-01-08T06:00:00Z,6,10,yes
 
-It replaces every ordinary line with the same station, `hours` and `end`, in whatever offset that's written, and whether the line is above or below it. It replaces nothing else, not even a longer total with the same end. A replaced line is no longer a report, so it's never cited or in a conflict, but it still has to be a good line.
-- A correction whose amount is `M` or empty withdraws the total, which leaves a missing report.
+It replaces every ordinary line with the same station, `hours` and `end`, in whatever offset that's written, and whether the line is above or below it. It replaces no total for other hours, not even a longer one with the same end. A replaced line is no longer a report, so it's never cited or in a conflict, but it still has to be a good line.
+- A correction whose amount is `M` or empty withdraws the total, which leaves a missing report. It replaces every amount for those hours, even a correction's, above or below it. **So a withdrawal has to be deleted or unmarked before an amount can stand again.** An ordinary missing report withdraws nothing.
 - A correction with nothing to replace is taken as it is.
 - A correction is cited, and can be set aside, like any other report. If it's set aside, the replaced amount doesn't come back.
 
@@ -91,7 +91,7 @@ In `reports` cells and on standard error, these stations' reports have `~` in pl
 The list for `--rounded-stations` is CSV with a `station` column, and is read by the input's rules. It may be empty below its header, repeat a name, or name stations that aren't in the input. So a name that's misspelled isn't noticed, and that station is taken not to round. A list that can't be read or has a bad line is refused, and so is a run that would overwrite it.
 
 ## Take care
-- **A correction doesn't replace another correction,** since the order of the lines means nothing. Two with different amounts for the same hours conflict. If one has an amount and the other withdraws the total, the amount stands, with no warning. So when a station corrects or withdraws a correction, delete the outdated one, or change its `yes` to `no`.
+- **A correction's amount doesn't replace another correction's,** since the order of the lines means nothing. Two with different amounts for the same hours conflict, unless they're withdrawn. So when a station corrects a correction, delete the outdated one, or change its `yes` to `no`.
 - **A spreadsheet may run a station's name.** Names are written as they were given, so `=1+1` becomes a formula, as can a name that starts with `+`, `-` or `@`. If you don't trust the names, import the feed and the conflicts as text.
 - **The feed and the conflicts can get out of step.** Each is saved by itself, the conflicts first. After a failed save, a crash or two runs at once, the feed's conflict numbers can point to the wrong groups or to none, until the next run.
 - **A last line that's cut short can go unnoticed.** It needn't end in a line break, so `125` cut to `1` is published as exactly 1. Make sure that a file is whole before you pass it in.
@@ -102,7 +102,8 @@ The list for `--rounded-stations` is CSV with a `station` column, and is read by
 These hold for every input and any weather, at stations that round and at those that don't. They start from each station's lines as they were read, and end at the values in a row. Splitting up the input and writing the CSV are [only tested](#only-tested), and so is the text of the `reports` and `conflicts` cells. src/weather.stet defines what it means for a report to be true. At a station that rounds, rain may fall in fractions as small as you like, and "the amount that fell" is that rain, rounded once with a half going up.
 
 Corrections:
-- A station's reports are just those of its lines that weren't replaced. A line is replaced just when it's ordinary and a correction has the same hours and end. So a total for other hours is never replaced, and nor is a correction's amount, [even by a later withdrawal](#take-care).
+- A station's reports are just those of its lines that weren't replaced. An ordinary line is replaced just when a correction has the same hours and end, and a correction's amount just when a withdrawal does. So a total for other hours is never replaced.
+- A station has no report for hours that it withdrew.
 - Changing, adding or leaving out replaced lines doesn't change which reports a station has, and nor does moving or repeating any line.
 
 Bounds:

@@ -39,12 +39,14 @@ type Inbox {
   ordinary: Map<Report, List<Int>> = Map(),
   corrections: Map<Report, List<Int>> = Map(),
   corrected: Set<Window> = Set(),  // This includes the hours of totals that were withdrawn.
+  withdrawn: Set<Window> = Set(),
   received: ProofOnly<List<Row>> = proof_only([]),
 }
   // It has the report of each line that it received, and no other. A missing report adds none.
   claim are_given_by(@ordinary, @received, is_correction: false)
   claim are_given_by(@corrections, @received, is_correction: true)
   claim every window: Window { @corrected.has(window) == is_corrected(window, @received) }
+  claim every window: Window { @withdrawn.has(window) == is_withdrawn(window, @received) }
 
 spec fn Row.gives(self, report: Report) -> Bool {
   @window == report.window and @amount == report.amount
@@ -142,11 +144,13 @@ fn Inbox.add(edit self, row: Row, line: Int) {
   if row.amount is some(amount) {
     edit lines = if row.is_correction { @corrections } else { @ordinary }
     lines.get_or_insert(Report { window: row.window, amount }, []).push(line)
+  } else if row.is_correction {
+    @withdrawn.add(row.window)
   }
 }
 
-// Corrections never replace one another, since only the order of the lines could say which is
-// newer.
+// Lines don't say which is newer. So a correction's amount never replaces another's, and a
+// withdrawal replaces them all.
 fn Inbox.into_station(take self, name: Str) -> Station {
   // A station's reports are just those of its lines that weren't replaced.
   claim every report: Report { result.lines.has(report) == stands(report, old @received) }
@@ -154,7 +158,7 @@ fn Inbox.into_station(take self, name: Str) -> Station {
   // Nothing is left of a total that was withdrawn.
   claim every report, _ in result.lines { not is_withdrawn(report.window, old @received) }
 
-  Inbox { extent, ordinary, corrections, corrected, .. } = take self
+  Inbox { extent, ordinary, corrections, corrected, withdrawn, .. } = take self
   var lines = ordinary
   lines.retain((report, _) => not corrected.has(report.window))
 
@@ -165,6 +169,7 @@ fn Inbox.into_station(take self, name: Str) -> Station {
         or (old @ordinary).has(report) and not corrected.has(report.window))
   }
 
+  lines.retain((report, _) => not withdrawn.has(report.window))
   Station { name, extent, lines }
 }
 
