@@ -496,6 +496,18 @@ test "a bad correction cell is refused, and so is a bad line that was replaced" 
   })
 }
 
+test "a header that spells correction with capitals is refused" with scenarios {
+  reports = """
+    station,end,hours,amount,Correction
+    Oban,2027-01-08T06:00:00Z,6,100,
+    Oban,2027-01-08T06:00:00Z,6,M,yes
+    """
+  with_tool(() => {
+    expect run_command("-p 6h", input: reports)
+      == refused("the header's \"Correction\" must be spelled correction, with no capitals")
+  })
+}
+
 const conflicts_header = "station,conflict,end,hours,amount,lines\n"
 
 test "the feed and the conflicts can be saved, and a clean run clears old conflicts"
