@@ -194,6 +194,13 @@ pub proof fn no_other_report_is_lost(rows: [Row], row: Row, report: Report) {
 }
 
 fn find_columns(header: [Text]) -> Columns {
+  // A column that's headed correction is never ignored, whatever its capitals.
+  claim if succeeds {
+    every index, cell in header {
+      if cell.trim().lower_ascii() == "correction" { result.correction == index }
+    }
+  }
+
   Columns {
     count: header.size,
     station: find_column(header, "station"),

@@ -173,6 +173,25 @@ test "the header has to name each column once" {
   expect reports_in(header).is_empty()
 }
 
+test "correction is refused with any capitals, even beside the right spelling" (capitals: u16) {
+  var spelled = ""
+  for index, letter in "correction".bytes {
+    spelled.push_char(Char(if (capitals >> index) % 2 == 1 { letter - 32 } else { letter }))
+  }
+
+  if spelled == "correction" { return }
+  columns = each("{spelled},note", "note, {spelled} ", "correction,{spelled}")
+  expect complaints_about("{columns},{header}")
+    == ["the header's \"{spelled}\" must be spelled correction, with no capitals"]
+}
+
+test "other spellings of correction are ignored, and a list ignores them all" {
+  spelled = each("Corrections", "corrected", "Correction?", "Corréction")
+  rows = "a,2027-01-09T06:00:00Z,6,7,\na,2027-01-09T06:00:00Z,6,M,yes\n"
+  expect reports_in("station,end,hours,amount,{spelled}\n{rows}") == ["a 6h@2027-01-09T06:00:00Z=7"]
+  expect read_station_names("station,Correction\na,yes\n") == Set.of(["a"])
+}
+
 test "damaged input is read or refused, and never panics" (position: u16, byte: u8) {
   var bytes =
     copy (header + "a,0000-01-01T06:00:00+01:00,24,35\n\"b\",9999-12-31T23:00:00Z,1,T\n").bytes
