@@ -31,6 +31,7 @@ None.
 - One bad line makes the whole input invalid. Every bad line is named, up to the first that isn't CSV.
 - An amount above 4,294,967,295 is refused, so that sums can't overflow. No smaller number is a code for "missing".
 - In the list of stations that round, as in the input, an empty line is skipped, but a name of only spaces is a bad line. A bad list is refused before the input is read.
+- A header cell such as `Correction` is refused even beside `correction`. In a list of stations it's just another column.
 - Spaces around a cell's text are ignored, but a space outside its quotes isn't CSV. Otherwise station names have to match exactly, and the feed lists them in byte order.
 - Lines with the same station, hours, end and amount are one report. A conflict lists only those that weren't replaced, even if a replaced one had the same amount.
 - A missing report tells nothing about the weather, but its station and its hours are in the feed.

@@ -49,7 +49,7 @@ It's CSV in UTF-8, with these columns in any order. Other columns are ignored.
 - `end` is when the total's hours ended, in RFC 3339 with an offset. It needn't be on the hour.
 - `hours` is 1, 6, 12 or 24.
 - `amount` is whole tenths of a millimeter, with `0` for dry and `T` for a trace. `M` or an empty cell is a missing report.
-- `correction` is optional. `yes` marks a [correction](#corrections), and `no` or an empty cell an ordinary line. Anything else, even `Yes`, is a bad line.
+- `correction` is optional. `yes` marks a [correction](#corrections), and `no` or an empty cell an ordinary line. Anything else, even `Yes`, is a bad line. A header that spells the name with capitals, such as `Correction`, is refused. Any other spelling is another column, and is ignored.
 
 ## The feed
 Amounts are ordered as `0`, `T`, `1`, `2` and so on, and times are in UTC. A period's amount is from `min` to `max`, both included.
@@ -124,6 +124,7 @@ Periods and rows:
 
 Reading and writing:
 - A line that's read gives the end, the hours and the amount that its cells say. `M` or an empty cell is never read as an amount. It's a correction just when its `correction` cell says `yes`, and it's a bad line if that says anything but `yes`, `no` or nothing.
+- If a header is accepted, a column that it calls `correction`, with or without capitals, is the one that's read for corrections.
 - Nothing is saved, and no feed is printed, until the options, the list of stations and the input have been checked. A run with both rounding options is refused. That any other bad option or line stops the run is only tested.
 - A run that writes its output exits with 1 if there were conflicts, and with 0 if there were none.
 

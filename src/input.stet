@@ -201,6 +201,15 @@ fn find_columns(header: [Text]) -> Columns {
     }
   }
 
+  for cell in header {
+    name = cell.trim()
+    if name != "correction" and name.lower_ascii() == "correction" {
+      fail InvalidInput {
+        messages: ["the header's \"{name}\" must be spelled correction, with no capitals"],
+      }
+    }
+  }
+
   Columns {
     count: header.size,
     station: find_column(header, "station"),
