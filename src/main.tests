@@ -303,6 +303,53 @@ test "no output overwrites the list of stations" with scenarios {
   })
 }
 
+const two_lists = "--rounded-stations north.csv --rounded-stations south.csv"
+
+fn write_two_lists() {
+  write_file("north.csv", "station\nOban\n")
+  write_file("south.csv", "station\nLeeds\n")
+}
+
+test "a second list of stations adds to the first" with scenarios {
+  reports = header + """
+    Oban,2027-01-08T06:00:00Z,6,10
+    Oban,2027-01-08T12:00:00Z,12,35
+    Leeds,2027-01-08T06:00:00Z,6,10
+    Leeds,2027-01-08T12:00:00Z,12,35
+    Wick,2027-01-08T06:00:00Z,6,10
+    Wick,2027-01-08T12:00:00Z,12,35
+    """
+  expected = feed_header + """
+    Leeds,2027-01-08T00:00:00Z,2027-01-08T06:00:00Z,exact,10,10,10,6h@2027-01-08T06:00:00Z~10,
+    Leeds,2027-01-08T06:00:00Z,2027-01-08T12:00:00Z,range,,24,26,6h@2027-01-08T06:00:00Z~10 12h@2027-01-08T12:00:00Z~35,
+    Oban,2027-01-08T00:00:00Z,2027-01-08T06:00:00Z,exact,10,10,10,6h@2027-01-08T06:00:00Z~10,
+    Oban,2027-01-08T06:00:00Z,2027-01-08T12:00:00Z,range,,24,26,6h@2027-01-08T06:00:00Z~10 12h@2027-01-08T12:00:00Z~35,
+    Wick,2027-01-08T00:00:00Z,2027-01-08T06:00:00Z,exact,10,10,10,6h@2027-01-08T06:00:00Z=10,
+    Wick,2027-01-08T06:00:00Z,2027-01-08T12:00:00Z,exact,25,25,25,6h@2027-01-08T06:00:00Z=10 12h@2027-01-08T12:00:00Z=35,
+
+    """
+  with_tool(() => {
+    write_two_lists()
+    expect run_command("-p 6h {two_lists}", input: reports) == CommandResult { stdout: expected }
+  })
+}
+
+test "the feed doesn't overwrite the first of two lists" with scenarios {
+  with_tool(() => {
+    write_two_lists()
+    expect run_command("in -p 6h {two_lists} --out north.csv")
+      == refused("--out would overwrite the list of stations")
+    expect read_file("north.csv") == "station\nOban\n"
+  })
+}
+
+test "of any other option that's repeated, the last wins" with scenarios {
+  with_tool(() => {
+    expect run_command("in -p 1h -p 6h -o first -o last") == CommandResult {}
+    expect read_file("first") is none and read_file("last") == sample_feed
+  })
+}
+
 const marked_header = "station,end,hours,amount,correction\n"
 
 test "a correction replaces a wrong total" with scenarios {
