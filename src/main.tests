@@ -783,6 +783,53 @@ test "a listed station is treated as with --rounded, and any other as without" (
   })
 }
 
+const some_stations: List<Text> = ["Leeds", "Oban", "Tiree", "Wick"]
+
+// Writes up to four lists of any of those stations. Returns their names and the options for them.
+fn write_drawn_lists(seed: u32) -> (Map<Text, List<Text>>, Text) {
+  var rng = random.new(seed), lists = Map<Text, List<Text>>(), options = ""
+  for index in 0..rng.between(1, 4) {
+    var names = List<Text>()
+    for name in some_stations {
+      if rng.below(3) == 0 { names.push(name) }
+    }
+
+    write_file("list{index}", "station\n{names.join("\n")}")
+    lists["list{index}"] = names
+    options.add(" --rounded-stations list{index}")
+  }
+
+  (lists, options)
+}
+
+test "a station rounds just when some list names it" (seed: u32) with scenarios {
+  reports = header + some_stations.map(name => "{name},2027-01-08T06:00:00Z,6,10\n").join("")
+  with_tool(() => {
+    (lists, options) = write_drawn_lists(seed)
+    rows = rows_written("-p 6h{options}", reports)
+    expect rows.filter(row => row[7].contains("~")).map(row => row[0])
+      == some_stations.filter(name => lists.any((_, names) => names.has(name)))
+  })
+}
+
+test "every list is checked, and no output overwrites any" (seed: u32) with scenarios {
+  with_tool(() => {
+    (lists, options) = write_drawn_lists(seed)
+    for list, _ in lists {
+      contents = read_file(list) else panic("the list was written")
+      for output in ["--out", "--conflicts"] {
+        expect run_command("in -p 6h{options} {output} ./{list}")
+          == refused("{output} would overwrite the list of stations")
+        expect read_file(list) == contents
+      }
+
+      write_file(list, "station\n \n")
+      expect run_command("in -p 6h{options}") == refused("{list}: line 2: the station is blank")
+      write_file(list, contents)
+    }
+  })
+}
+
 test "the drawn runs reach every status, subtraction between the hours, and conflicts"
     with scenarios {
   precision = each(Precision.all)

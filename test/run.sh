@@ -55,6 +55,10 @@ printf 'station\nOban\n' > list
 cat list | expect_exit 0 "$PROGRAM" in -p 6h --rounded-stations /dev/fd/3 3<&0
 expect_text out 'Oban,2027-01-08T06:00:00Z,2027-01-08T12:00:00Z,range,,24,26,'
 
+printf 'station\nWick\n' > other-list
+expect_exit 0 "$PROGRAM" in -p 6h --rounded-stations list --rounded-stations other-list
+expect_text out 'Oban,2027-01-08T06:00:00Z,2027-01-08T12:00:00Z,range,,24,26,'
+
 cp list list-before
 ln -s list link-to-list
 ln list same-list
@@ -63,6 +67,9 @@ for option in --out --conflicts; do
     expect_exit 2 "$PROGRAM" in -p 6h --rounded-stations link-to-list $option $name
     expect_text err "$option would overwrite the list"
     expect_exit 2 "$PROGRAM" in -p 6h --rounded-stations /dev/stdin $option $name < list
+    expect_text err "$option would overwrite the list"
+    expect_exit 2 "$PROGRAM" in -p 6h --rounded-stations list --rounded-stations other-list \
+      $option $name
     expect_text err "$option would overwrite the list"
   done
 done
