@@ -15,6 +15,7 @@ None.
 9. A station's periods have one length and follow one another with no gap, and each has one row.
 10. An amount that's been replaced or withdrawn has no effect on the feed or the conflicts, whatever the order of the lines. A replaced line isn't a report, in any of these rules.
 11. Good input with no corrections gives the same feed and conflicts with or without a `correction` column, and as it did before there were corrections.
+12. A station rounds if any list names it, and no list is ever overwritten.
 
 ## Settled by the owner
 - "No measurable rain, but perhaps a trace" is two values, so it isn't exact.
@@ -30,7 +31,7 @@ None.
 ## Other rules
 - One bad line makes the whole input invalid. Every bad line is named, up to the first that isn't CSV.
 - An amount above 4,294,967,295 is refused, so that sums can't overflow. No smaller number is a code for "missing".
-- In the list of stations that round, as in the input, an empty line is skipped, but a name of only spaces is a bad line. A bad list is refused before the input is read.
+- In a list of stations that round, as in the input, an empty line is skipped, but a name of only spaces is a bad line. The first bad list is refused before any later one or the input is read.
 - A header cell such as `Correction` is refused even beside `correction`. In a list of stations it's just another column.
 - Spaces around a cell's text are ignored, but a space outside its quotes isn't CSV. Otherwise station names have to match exactly, and the feed lists them in byte order.
 - Lines with the same station, hours, end and amount are one report. A conflict lists only those that weren't replaced, even if a replaced one had the same amount.
@@ -43,4 +44,4 @@ None.
 - Where several sets of reports give the same bound, the feed cites just one of them, and prefers the smallest. At a station that rounds, it compares the limits before they're rounded, so fewer reports might sometimes do.
 - Where several groups contradict a report that's been set aside, small ones near it are set aside first. That tends to leave more reports accepted, but not always the most possible.
 - Each station's conflicts are numbered from 1 in order of time, afresh in each run.
-- The input, the feed and the conflicts have to be three different files, even where a link or a redirection of standard input or output leads to them. Neither output can be the list of stations that round.
+- The input, the feed and the conflicts have to be three different files, even where a link or a redirection of standard input or output leads to them.

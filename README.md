@@ -39,7 +39,9 @@ With no file, it reads standard input.
 | `-o`, `--out FILE` | Saves the feed, all or nothing, in place of printing it. |
 | `--conflicts FILE` | Saves the conflicts as CSV, in place of listing them on standard error. There's a row for each report of each conflict, with its lines in the input. |
 | `--rounded` | Every station rounds each total by itself. See [Stations that round](#stations-that-round). |
-| `--rounded-stations FILE` | Only the stations listed in FILE do. It can't be given with `--rounded`. |
+| `--rounded-stations FILE` | Only the stations listed in FILE do. Repeat it for more lists, and a station rounds if any of them names it. It can't be given with `--rounded`. |
+
+If any other option is repeated, the last one wins.
 
 It exits with 0 if every report was accepted, and **1 if the feed was written but some reports were set aside**. It exits with 2 for bad input or options, when nothing is written, and 3 if writing failed. If the reader of a pipe goes away, as `head` does, it ends quietly with 141.
 
@@ -88,7 +90,7 @@ Its reports conflict only if no rainfall fits them all, so 10 and 10 fit a total
 
 In `reports` cells and on standard error, these stations' reports have `~` in place of `=`, as in `6h@2027-01-08T06:00:00Z~10`.
 
-The list for `--rounded-stations` is CSV with a `station` column, and is read by the input's rules. It may be empty below its header, repeat a name, or name stations that aren't in the input. So a name that's misspelled isn't noticed, and that station is taken not to round. A list that can't be read or has a bad line is refused, and so is a run that would overwrite it.
+Each list for `--rounded-stations` is CSV with a `station` column, and is read by the input's rules. It may be empty below its header, repeat a name, or name stations that aren't in the input. So a name that's misspelled isn't noticed, and that station is taken not to round. A list that can't be read or has a bad line is refused, and so is a run that would overwrite it.
 
 ## Take care
 - **A correction's amount doesn't replace another correction's,** since the order of the lines means nothing. Two with different amounts for the same hours conflict, unless they're withdrawn. So when a station corrects a correction, delete the outdated one, or change its `yes` to `no`.
@@ -119,13 +121,13 @@ Conflicts:
 Periods and rows:
 - A station's periods have the length that was asked for, and follow one another with no gap. They start at `--from` and end at `--to`, or else are the fewest that reach as far as its lines do.
 - Every station gets one row for each of its periods, in order, with the bounds for that period.
-- With `--rounded`, every station's conflicts and bounds allow for rounding. Otherwise just those of the listed stations do. That the list has just the names in the `--rounded-stations` file, and is empty without one, is only tested.
+- With `--rounded`, every station's conflicts and bounds allow for rounding. Otherwise just those of the listed stations do. That those are just the stations that some `--rounded-stations` file names, and none without one, is only tested.
 - A row's `start` and `end` are its period's, and its `min` and `max` are the bounds that were worked out. It's called `exact`, and has an `amount`, just when its bounds meet.
 
 Reading and writing:
 - A line that's read gives the end, the hours and the amount that its cells say. `M` or an empty cell is never read as an amount. It's a correction just when its `correction` cell says `yes`, and it's a bad line if that says anything but `yes`, `no` or nothing.
 - If a header is accepted, a column that it calls `correction`, with or without capitals, is the one that's read for corrections.
-- Nothing is saved, and no feed is printed, until the options, the list of stations and the input have been checked. A run with both rounding options is refused. That any other bad option or line stops the run is only tested.
+- Nothing is saved, and no feed is printed, until the options, the lists of stations and the input have been checked. A run with both rounding options is refused. That any other bad option or line stops the run is only tested.
 - A run that writes its output exits with 1 if there were conflicts, and with 0 if there were none.
 
 ### Checked on every run
@@ -136,10 +138,10 @@ A search that found nothing would keep every proved rule, so these matter as muc
 - Bounds are the narrowest possible, so every amount that can be exact is. At a station that rounds, a period with just the hours of an accepted report is exact, and cites it alone.
 - Every contradiction is found, so the accepted reports agree. No conflict has a needless member, and the accepted reports rule out no report of the input.
 - Good input and options are accepted, and bad ones are refused, so a bad line is never just skipped.
-- Each output goes where it was asked for. No output overwrites the input or the other output (test/files.py), or the list of stations (test/run.sh).
+- Each output goes where it was asked for. No output overwrites the input or the other output (test/files.py), or any list of stations (test/run.sh).
 - Passing the options in and the exit code out, splitting the input into lines and cells, finding the columns by name, gathering the lines by station, and finding how far they reach.
 - A conflict never lists the number of a replaced line. A replaced amount changes nothing that's written, and nor does a `correction` column with no corrections. Of those, only which reports a station has is proved.
-- Reading the names from the list of stations, passing them on, and refusing a bad list.
+- Reading the names from every list of stations, passing them on, and refusing a bad list.
 - The text of the `reports` and `conflicts` cells and of the statuses other than `exact`, the list of conflicts, and writing the CSV.
 - The feed is the same for any order of lines, repeats or other stations, whether or not those round. Of that, it's proved only that applying a station's corrections and sorting its reports forget their order and repeats.
 - A saved feed is the old one or the new one after a crash, a power cut or two runs at once.

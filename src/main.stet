@@ -13,13 +13,13 @@ import ./periods { Schedule }
 // optional column correction replaces the station's ordinary lines for the same hours and end.
 data Options {
   file: cli.FileOrDash?,
-  period: periods.Length,       // the length of each period, such as 1h, 6h or 24h
-  from: time.Timestamp?,        // when the first period starts, such as 2027-01-09T06:00:00Z
-  to: time.Timestamp?,          // when the last period ends
-  out: cli.File?,               // save the feed here, in place of printing it
-  conflicts: cli.File?,         // save the groups of contradictory reports here, as CSV
-  rounded: Bool,                // every station rounds each total by itself
-  rounded_stations: cli.File?,  // only those in this CSV file's station column do
+  period: periods.Length,            // the length of each period, such as 1h, 6h or 24h
+  from: time.Timestamp?,             // when the first period starts, such as 2027-01-09T06:00:00Z
+  to: time.Timestamp?,               // when the last period ends
+  out: cli.File?,                    // save the feed here, in place of printing it
+  conflicts: cli.File?,              // save the groups of contradictory reports here, as CSV
+  rounded: Bool,                     // every station rounds each total by itself
+  rounded_stations: List<cli.File>,  // only those in this CSV file's station column do
 }
 
 Options is cli.Cli {
@@ -58,37 +58,40 @@ fn Options.schedule(self) -> Schedule {
 
 fn Options.rounding(self) -> Rounding {
   claim if succeeds { (result is :all) == @rounded }
-  claim if @rounded and @rounded_stations is not none { fails }
+  claim if @rounded and not @rounded_stations.is_empty() { fails }
 
-  list = @rounded_stations else return if @rounded { :all } else { :only(Set()) }
   if @rounded {
+    if @rounded_stations.is_empty() { return :all }
     fail refusal("give either --rounded or --rounded-stations, but not both")
   }
 
+  var names = Set<Text>()
+  for list in @rounded_stations { names.add_all(read_list(list)) }
+  :only(names)
+}
+
+fn read_list(list: cli.File) -> Set<Text> {
   bytes = io.reader(list.path()).read_all() catch e { fail refusal("{e}") }
   text = bytes.utf8() else fail refusal("{list.text()} isn't UTF-8")
-  names = input.read_station_names(text) catch invalid {
+  input.read_station_names(text) catch invalid {
     fail Stop {
       exit_code: exit_refused,
       messages: invalid.messages.map(message => "{list.text()}: {message}"),
     }
   }
-
-  :only(names)
 }
 
 // Refuses a run in which the input, the feed and the conflicts aren't three different files, or
-// that would overwrite the list of stations.
+// that would overwrite a list of stations.
 fn Options.check_files(self) {
   input_file = @file?.path() else redirection("/dev/stdin")
   feed_file = @out?.path() else redirection("/dev/stdout")
   conflicts_file = @conflicts?.path()
   feed_name = if @out is none { "standard output" } else { "--out" }
 
-  for (source, source_name) in [
-    (input_file, "the input"),
-    (@rounded_stations?.path(), "the list of stations"),
-  ] {
+  var sources: List<(Path?, Str)> = [(input_file, "the input")]
+  for list in @rounded_stations { sources.push((list.path(), "the list of stations")) }
+  for (source, source_name) in sources {
     if is_one_file(feed_file, source) { fail refusal("{feed_name} would overwrite {source_name}") }
     if is_one_file(conflicts_file, source) {
       fail refusal("--conflicts would overwrite {source_name}")
