@@ -555,6 +555,38 @@ test "a header that spells correction with capitals is refused" with scenarios {
   })
 }
 
+test "a byte-order mark or a no-break space doesn't make a second station" with scenarios {
+  reports = marked_header + """
+    Oban,2027-01-08T06:00:00Z,6,100,
+    Oban \u{a0},2027-01-08T12:00:00Z,12,35,
+    Leeds,2027-01-08T06:00:00Z,6,10,
+    Leeds,2027-01-08T12:00:00Z,12,35,
+    \u{feff}Oban,2027-01-08T06:00:00Z,6,10,yes
+    """
+  expected = feed_header + """
+    Leeds,2027-01-08T00:00:00Z,2027-01-08T06:00:00Z,exact,10,10,10,6h@2027-01-08T06:00:00Z~10,
+    Leeds,2027-01-08T06:00:00Z,2027-01-08T12:00:00Z,range,,24,26,6h@2027-01-08T06:00:00Z~10 12h@2027-01-08T12:00:00Z~35,
+    Oban,2027-01-08T00:00:00Z,2027-01-08T06:00:00Z,exact,10,10,10,6h@2027-01-08T06:00:00Z=10,
+    Oban,2027-01-08T06:00:00Z,2027-01-08T12:00:00Z,exact,25,25,25,6h@2027-01-08T06:00:00Z=10 12h@2027-01-08T12:00:00Z=35,
+
+    """
+  with_tool(() => {
+    write_file("list.csv", "station\nLeeds\u{a0}\n")
+    expect run_command("-p 6h --rounded-stations list.csv", input: reports)
+      == CommandResult { stdout: expected }
+  })
+}
+
+test "a name with nothing else is blank" with scenarios {
+  reports = marked_header + """
+    Oban,2027-01-08T06:00:00Z,6,10,
+    \u{feff} \u{a0},2027-01-08T12:00:00Z,6,4,
+    """
+  with_tool(() => {
+    expect run_command("-p 6h", input: reports) == refused("line 3: the station is blank")
+  })
+}
+
 const conflicts_header = "station,conflict,end,hours,amount,lines\n"
 
 test "the feed and the conflicts can be saved, and a clean run clears old conflicts"
