@@ -206,6 +206,36 @@ test "a list's names are read as the input's are, and may repeat or be absent" {
   expect read_station_names("station").is_empty()
 }
 
+table Padding     | text: Str {
+  space           | " "
+  tab             | "\t"
+  no_break_space  | "\u{a0}"
+  byte_order_mark | "\u{feff}"
+}
+
+fn padded(name: Str, before: [Padding], after: [Padding]) -> Text {
+  before.map(padding => padding.text).join("") + name + after.map(padding => padding.text).join("")
+}
+
+test "a name is read exactly, without what pads it, in the input and in a list" (
+  before: List<Padding>,
+  after: List<Padding>,
+) {
+  // Padding inside a name counts, as do other invisible characters and those that share its bytes.
+  name = each("Oban", "a\u{a0}b", "a \u{feff}b", "\u{2003}a\u{200b}", "\u{a1}à", "\u{fefc}ÿ")
+  cell = padded(name, before, after)
+  expect reports_in(header + "{cell},2027-01-09T06:00:00Z,6,7")
+    == ["{name} 6h@2027-01-09T06:00:00Z=7"]
+  expect read_station_names("station\n{cell}").keys() == [name]
+}
+
+test "padding alone is a blank name, in the input and in a list" (padding: List<Padding>) {
+  cell = padded("", padding, [])
+  expect complaints_about(header + "{cell},2027-01-09T06:00:00Z,6,7")
+    == ["line 2: the station is blank"]
+  expect complaints_about_list("station,note\n{cell},a") == ["line 2: the station is blank"]
+}
+
 fn complaints_about_list(text: Str) -> List<Text> {
   _ = read_station_names(text) catch invalid { return invalid.messages }
   []
