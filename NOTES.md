@@ -14,7 +14,7 @@ None.
 8. Every report of the input is either accepted or in a conflict, and never both. The accepted reports agree, and a period cites only its own station's.
 9. A station's periods have one length and follow one another with no gap, and each has one row.
 10. An amount that's been replaced or withdrawn has no effect on the feed or the conflicts, whatever the order of the lines. A replaced line isn't a report, in any of these rules.
-11. Good input with no corrections gives the same feed and conflicts with or without a `correction` column, and as it did before there were corrections.
+11. Good input with no corrections gives the same feed and conflicts with or without a `correction` column.
 12. A station rounds if any list names it, and no list is ever overwritten.
 
 ## Settled by the owner
@@ -31,9 +31,9 @@ None.
 ## Other rules
 - One bad line makes the whole input invalid. Every bad line is named, up to the first that isn't CSV.
 - An amount above 4,294,967,295 is refused, so that sums can't overflow. No smaller number is a code for "missing".
-- In a list of stations that round, as in the input, an empty line is skipped, but a name of only spaces is a bad line. The first bad list is refused before any later one or the input is read.
+- In a list of stations that round, as in the input, an empty line is skipped, but a blank name is a bad line. The first bad list is refused before any later one or the input is read.
 - A header cell such as `Correction` is refused even beside `correction`. In a list of stations it's just another column.
-- Spaces around a cell's text are ignored, but a space outside its quotes isn't CSV. Otherwise station names have to match exactly, and the feed lists them in byte order.
+- Spaces around a cell's text are ignored, but a space outside its quotes isn't CSV. The same goes for no-break spaces and byte-order marks, but only around a station's name. Otherwise station names have to match exactly, and the feed lists them in byte order.
 - Lines with the same station, hours, end and amount are one report. A conflict lists only those that weren't replaced, even if a replaced one had the same amount.
 - A missing report tells nothing about the weather, but its station and its hours are in the feed.
 - A measured amount says nothing about traces: one may have fallen in any part of its hours.

@@ -47,7 +47,7 @@ It exits with 0 if every report was accepted, and **1 if the feed was written bu
 
 ## The input
 It's CSV in UTF-8, with these columns in any order. Other columns are ignored.
-- `station` is any name.
+- `station` is any name. Spaces, no-break spaces (U+00A0) and byte-order marks (U+FEFF) around it are ignored, and a name with nothing else is a bad line.
 - `end` is when the total's hours ended, in RFC 3339 with an offset. It needn't be on the hour.
 - `hours` is 1, 6, 12 or 24.
 - `amount` is whole tenths of a millimeter, with `0` for dry and `T` for a trace. `M` or an empty cell is a missing report.

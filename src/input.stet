@@ -271,9 +271,20 @@ fn parse_correction(cell: Str) -> Bool {
 // Every row, of reports or of a list, has as many cells as its header and names a station.
 fn parse_station(cells: [Text], cell_count: Size, column: Size) -> Str {
   if cells.size != cell_count { fail Problem.wrong_cell_count }
-  station = cells[column].trim()
+  station = trim_name(cells[column])
   if station.is_empty() { fail Problem.no_station }
   station
+}
+
+// Spaces, no-break spaces and byte-order marks around a name aren't part of it.
+fn trim_name(cell: Str) -> Str {
+  var name = cell
+  loop {
+    var shorter = name.trim()
+    for mark in ["\u{a0}", "\u{feff}"] { shorter = shorter.trim_prefix(mark).trim_suffix(mark) }
+    if shorter.size == name.size { return name }
+    name = shorter
+  }
 }
 
 // Returns none for a missing report, which says nothing about the weather.
