@@ -113,7 +113,8 @@ fn StationFeed.write<E>(self, edit out: csv.Writer, add: fn([u8]) fails E) {
   } except [add]
 
   accepted = @screening.accepted
-  solver = Solver(accepted, @screening.precision, @periods.touched_by(accepted))
+  touched = @periods.touched_by(accepted)
+  solver = Solver(accepted, @screening.precision, touched, @periods.count_during(accepted))
   disputed = Disputes(@screening.conflicts)
   for index in 0..@periods.count {
     window = @periods.window(index)

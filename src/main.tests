@@ -731,6 +731,25 @@ test "with wrong reports too, the feed and the conflicts account for the whole i
   with_tool(() => { _ = audited_feed(drawn, is_honest: false) })
 }
 
+test "a station with hundreds of totals at once passes the audit too" (seed: u32) with scenarios {
+  precision = each(Precision.all)
+  (showers, reports) = runs.crowded_record(seed, precision)
+  drawn = Run {
+    precision,
+    weather: Map.of_pairs([("a", showers)]),
+    lines: reports.map(report => Line {
+      station: "a",
+      window: report.window,
+      amount: report.amount,
+    }),
+    length: 1m * [200, 360, 427][Int(seed) % 3],
+    from: none,
+    to: none,
+  }
+
+  with_tool(() => { _ = audited_feed(drawn, is_honest: true) })
+}
+
 fn corrected_run(seed: u32, precision: Precision) -> Run {
   var drawn = Run.draw(seed, :sparse, errors_in_hundred: 15, precision)
   drawn.add_corrections(seed +% 1)

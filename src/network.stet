@@ -5,8 +5,14 @@
 // the pairs that some report or question spans. One pass forward finds the best route for each pair
 // by way of earlier nodes, and one pass backward lets the later nodes in. Each takes time in
 // proportion to the length of the record, however far a chain reaches.
+//
+// But each node takes time in proportion to the square of how many reports overlap it. So where
+// many do, and they agree, no routes are kept, and each chain is searched for when it's asked for.
+// Contradictions are always left to the forward pass, since the order in which it meets them
+// decides which reports are set aside.
 import ./chain { Chain, Limit, Measure, Step, at_most }
 import ./rain { Report, Window, are_among }
+import ./search { Link, Search }
 
 // A position in the network's list of moments.
 type Node = Size
@@ -29,18 +35,21 @@ pub type Network {
   moments: List<Moment>,
   columns: List<Column> = [],
   routes: List<Route?> = [],
+  search: Search? = none,  // If there's one, the reports agree, and no routes are kept.
   withdrawn: Set<Report> = Set(),
   // How many columns the forward pass has filled without meeting a contradiction.
   filled: Size = 0,
 }
 
 // `reports` have to be in order. `questions` are the windows that `best_chain` will be asked about,
-// though one needn't be listed if no report starts or ends inside it.
+// though one needn't be listed if no report starts or ends inside it. If many aren't,
+// `question_count` is about how many there are in all, so that the quicker way can be chosen.
 pub fn Network.new(
   measure: Measure,
   reports: [Report],
   questions: [Window],
   ranking: Ranking = :by_limit,
+  question_count: Int = 0,
 ) -> Network {
   claim result.measure == measure and are_among(result.reports, reports)
 
@@ -49,11 +58,14 @@ pub fn Network.new(
       or measure.added(report.amount) is not none
   )
   var network = Network { measure, ranking, reports: useful, moments: rain.moments_of(useful) }
-  network.lay_out(questions)
+  slot_count = network.lay_out(questions)
+  network.search = network.quicker_search(max(questions.size, question_count))
+  if network.search is none { network.routes = List.filled(slot_count, none) }
   network
 }
 
-fn Network.lay_out(edit self, questions: [Window]) {
+// Returns how many slots the routes need.
+fn Network.lay_out(edit self, questions: [Window]) -> Int {
   var firsts = List.filled_by(@moments.size, node => max(node - 1, 0))
   for window in @reports.map(report => report.window) + questions {
     for (from, to) in [(window.start, window.end), (window.end, window.start)] {
@@ -69,7 +81,52 @@ fn Network.lay_out(edit self, questions: [Window]) {
     offset += 2 * (node - first)
   }
 
-  @routes = List.filled(offset, none)
+  offset
+}
+
+// Roughly how many times the passes could join two routes, in the time that a search spends on a
+// link for each question.
+const joins_per_question = 8
+
+// Sweeps are wasted if the reports disagree, so they only get a small share of the passes' time.
+const joins_per_sweep = 16
+
+// The passes are quick enough for a station that would get fewer sweeps than this.
+const min_sweep_count = 100
+
+// Returns a search if that's quicker than the two passes, and the reports are found to agree.
+fn Network.quicker_search(self, question_count: Int) -> Search? {
+  // A column's routes are joined with those of the columns before it, which are seldom wider.
+  var joins = 0, previous_width = 0
+  for node, column in @columns {
+    joins += (node - column.first) * previous_width
+    previous_width = node - column.first
+  }
+
+  if joins == 0 { return none }
+  joins_per_link = joins / (@moments.size + 2 * @reports.size)
+  sweep_count = (joins_per_link - joins_per_question * question_count) / joins_per_sweep
+  if sweep_count < min_sweep_count { return none }
+  Search(@moments.size, @links(), sweep_count)
+}
+
+fn Network.links(self) -> List<Link> {
+  var links = List<Link>()
+  for node in 1..@moments.size {
+    links.push(Link { from: node, to: node - 1, limit: at_most(0) })
+  }
+
+  for index, report in @reports {
+    start = @moments.partition_point(moment => moment < report.window.start)
+    end = @moments.partition_point(moment => moment < report.window.end)
+    back = @ranked(@measure.subtracted(report.amount))
+    links.push(Link { from: end, to: start, limit: back, report: index })
+    if @measure.added(report.amount) is some(limit) {
+      links.push(Link { from: start, to: end, limit: @ranked(limit), report: index })
+    }
+  }
+
+  links
 }
 
 // Where a chain between two moments joins the network and leaves it, by slipping back at each end.
@@ -117,12 +174,12 @@ fn Network.offer_joined(edit self, slot: Int, first_slot: Int, middle: Node, sec
   })
 }
 
+fn Network.ranked(self, limit: Limit) -> Limit {
+  if @ranking is :by_total { at_most(limit.total) } else { limit }
+}
+
 fn Network.route_across(self, index: Size, limit: Limit) -> Route {
-  Route {
-    limit: if @ranking is :by_total { at_most(limit.total) } else { limit },
-    report_count: 1,
-    way: :across(u32(index)),
-  }
+  Route { limit: @ranked(limit), report_count: 1, way: :across(u32(index)) }
 }
 
 // Finds a node's routes by way of earlier nodes. They depend on no report that ends after it.
@@ -158,6 +215,7 @@ pub fn Network.find_contradiction(edit self) -> Chain? {
   claim @reports == old @reports and @measure == old @measure
   claim if result is some(found) { found.measure == @measure and found.only_uses(@reports) }
 
+  if @search is not none { return none }
   while @filled < @moments.size {
     @fill_column(@filled)
     if @negative_loop(@filled) is some(found) { return found }
@@ -194,6 +252,7 @@ pub fn Network.withdraw(edit self, report: Report) {
 pub fn Network.solve(edit self) {
   claim @reports == old @reports and @measure == old @measure
 
+  if @search is not none { return }
   if @find_contradiction() is not none { panic("the accepted reports contradict one another") }
 
   var neighbors = List<Node>()  // These are the later nodes that have routes to `node`.
@@ -216,8 +275,15 @@ pub fn Network.best_chain(self, from: Moment, to: Moment) -> Chain? {
 
   var steps = List<Step>()
   if @nodes_for(from, to) is some((origin, target)) and (from < to or target < origin) {
-    if @routes[@slot(origin, target)] is none { return none }
-    @add_steps(edit steps, origin, target)
+    if @search is some(found) {
+      for link in try found.best_route(origin, target) {
+        index = link.report else continue
+        steps.push(Step { report: @reports[index], is_added: link.from < link.to })
+      }
+    } else {
+      if @routes[@slot(origin, target)] is none { return none }
+      @add_steps(edit steps, origin, target)
+    }
   } else if from < to {
     return none
   }

@@ -1,6 +1,8 @@
 import random
 import ./model
 import ./plain
+import ./runs
+import ./samples
 
 test "contradictions are found until the rest agree, and never use a withdrawn report" (seed: u32) {
   var left = model.small_reports(seed, errors_in_ten: 6), rng = random.new(seed)
@@ -36,4 +38,45 @@ test "no smaller set of reports gives a chain's upper bound" (seed: u32) {
       expect plain.allows(subset, window, most.total + 1)
     }
   }
+}
+
+// The same network, but with a search however few reports it has.
+fn with_search(network: Network) -> Network {
+  Network { ..network, search: Search(network.moments.size, network.links(), sweep_count: 9999) }
+}
+
+test "a search is only made of reports in which the forward pass finds no contradiction" (
+  seed: u32,
+) {
+  reports = model.small_reports(seed, errors_in_ten: 4)
+  var network = Network(each(Measure.all), reports, [])
+  expect (with_search(network).search is none) == (network.find_contradiction() is not none)
+}
+
+test "a search finds the limits that the passes do, and with no more reports" (seed: u32) {
+  (measure, ranking) = (each(Measure.all), each(Ranking.all))
+  (_, reports) = model.long_record(seed, 48, measure.precision)
+  periods = List.filled_by(12, index => samples.hours(5 * index - 5, 5 * index))
+  var network = Network(measure, reports, periods, ranking)
+  searched = with_search(network)
+  expect searched.search is not none
+  network.solve()
+  for period in periods {
+    for (from, to) in [(period.start, period.end), (period.end, period.start)] {
+      (kept, found) = (network.best_chain(from, to), searched.best_chain(from, to))
+      expect (kept is none) == (found is none)
+      (some(one), some(other)) = (kept, found) else continue
+      limits = [one, other].map(
+        best => network.ranked(best.limit(from, to) else panic("the chain has a gap"))
+      )
+      expect limits[0] == limits[1] and other.steps.size <= one.steps.size
+    }
+  }
+}
+
+test "only a crowded record is searched, and only if it isn't asked too much" {
+  (_, crowded) = runs.crowded_record(0, :whole)
+  expect Network(:tenths, crowded, []).search is not none
+  expect Network(:tenths, crowded, [], question_count: 1_000_000).search is none
+  expect Network(:tenths, model.long_record(0, 120).1, []).search is none
 }

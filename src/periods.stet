@@ -91,3 +91,9 @@ pub fn Periods.touched_by(self, reports: [Report]) -> List<Window> {
 
   indexes.map(index => @window(index))
 }
+
+// About how many periods there are from the first of the reports to the last, which are in order.
+pub fn Periods.count_during(self, reports: [Report]) -> Int {
+  (some(first), some(last)) = (reports.first(), reports.last()) else return 0
+  min(@count, (last.window.end - first.window.start) / @length)
+}

@@ -107,6 +107,19 @@ fn draw_windows(edit rng: Rng, habit: Habit, origin: Moment, hour_count: Int) ->
   })
 }
 
+// A day of honest totals that end every few minutes, so that about two hundred overlap at once.
+pub fn crowded_record(seed: u32, precision: Precision) -> (List<Shower>, List<Report>) {
+  var rng = random.new(seed), reports = List<Report>()
+  showers = draw_showers(edit rng, Moment.epoch(), 48)
+  for minute in 0..1440 by 6 {
+    end = Moment.epoch() + 24h + 1m * minute
+    window = Window { start: end - 1h * pick(edit rng, [1, 12, 24, 24, 24, 24, 24, 24]), end }
+    reports.push(Report { window, amount: model.amount_of(fell(showers, window, precision)) })
+  }
+
+  (showers, reports)
+}
+
 // What an honest station would report, as the model counts values.
 pub fn fell(showers: [Shower], window: Window, precision: Precision) -> Int {
   during = showers.filter(shower => window.start <= shower.at < window.end)

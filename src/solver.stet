@@ -15,7 +15,13 @@ pub type Solver {
 
 // `reports` have to be in order, and mustn't contradict one another. `questions` are the windows
 // that will be estimated, though one needn't be listed if no report starts or ends inside it.
-pub fn Solver.new(reports: [Report], precision: Precision, questions: [Window]) -> Solver {
+// If many aren't, `question_count` is about how many there are in all.
+pub fn Solver.new(
+  reports: [Report],
+  precision: Precision,
+  questions: [Window],
+  question_count: Int = 0,
+) -> Solver {
   claim result.reports == reports and result.precision == precision
 
   (for_amounts, for_traces) = match precision {
@@ -26,13 +32,19 @@ pub fn Solver.new(reports: [Report], precision: Precision, questions: [Window]) 
   Solver {
     precision,
     reports: proof_only(reports),
-    amounts: solved(for_amounts, reports, questions, :by_total),
-    traces: solved(for_traces, reports, questions, :by_limit),
+    amounts: solved(for_amounts, reports, questions, :by_total, question_count),
+    traces: solved(for_traces, reports, questions, :by_limit, question_count),
   }
 }
 
-fn solved(measure: Measure, reports: [Report], questions: [Window], ranking: Ranking) -> Network {
-  var network = Network(measure, reports, questions, ranking)
+fn solved(
+  measure: Measure,
+  reports: [Report],
+  questions: [Window],
+  ranking: Ranking,
+  question_count: Int,
+) -> Network {
+  var network = Network(measure, reports, questions, ranking, question_count)
   network.solve()
   network
 }

@@ -35,7 +35,8 @@ def cpu_seconds(text, exit_code):
     return os.times().children_user - before
 
 
-# Setting reports aside may take a few times as long as the feed does, however many totals overlap.
+# Setting reports aside may take a few times as long as the feed does. README.md has the times for
+# stations that report more often than these.
 for station in [
     dict(minutes=60, lengths=[24], days=500),
     dict(minutes=60, lengths=[1, 6, 12, 24], days=180),
