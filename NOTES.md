@@ -1,7 +1,7 @@
 # Notes
 
 ## Open questions about the spec
-None.
+- **May a quicker search set aside other reports?** One contradiction still costs a station that reports every minute over half a minute, because the conflicts have to stay as they were, and they depend on the order in which the slow search meets them.
 
 ## Rules that must always hold
 1. If the reports that a period cites are true, the rain that really fell is within its published bounds, once it's rounded if the station rounds. So a long total is never spread over its hours.
@@ -41,7 +41,7 @@ None.
 - With only `--from`, a station whose lines all end by then has no rows. Nor, with only `--to`, does one whose lines all start then or later.
 - With both `--from` and `--to`, they have to be a whole number of periods apart.
 - Periods that would reach outside the years 0 to 9999 are refused.
-- Where several sets of reports give the same bound, the feed cites just one of them, and prefers the smallest. At a station that rounds, it compares the limits before they're rounded, so fewer reports might sometimes do.
+- Where several sets of reports give the same bound, the feed cites just one of them, and prefers the smallest. Which of equally small ones it cites can depend on the periods that were asked for. At a station that rounds, it compares the limits before they're rounded, so fewer reports might sometimes do.
 - Where several groups contradict a report that's been set aside, small ones near it are set aside first. That tends to leave more reports accepted, but not always the most possible.
 - Each station's conflicts are numbered from 1 in order of time, afresh in each run.
 - The input, the feed and the conflicts have to be three different files, even where a link or a redirection of standard input or output leads to them.

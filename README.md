@@ -94,6 +94,14 @@ Each list for `--rounded-stations` is CSV with a `station` column, and is read b
 
 ## Take care
 - **A correction's amount doesn't replace another correction's,** since the order of the lines means nothing. Two with different amounts for the same hours conflict, unless they're withdrawn. So when a station corrects a correction, delete the outdated one, or change its `yes` to `no`.
+- **A correction replaces ordinary lines below it too.** A total that's sent again after a correction is dropped with no warning, unless it's marked.
+- **A withdrawal that matches nothing isn't noticed.** With `oban` for `Oban`, or the wrong offset, the total stands.
+- **9999 is an amount,** of 999.9 mm. Only `M` or an empty cell is missing.
+- **Two lone quotation marks make one cell of the lines between them.** So ditto marks in an ignored column can swallow reports, even a correction.
+- **A mistyped year stretches the feed,** even once it's withdrawn. `0207` for `2027` gives 16 million hourly rows. Delete the line, or give `--from` and `--to`.
+- **`1y` is 365 days,** and not a calendar year. `1w` starts on Thursdays, unless `--from` or `--to` says otherwise.
+- **An amount that was set aside can still follow from accepted reports,** and is then published. Its row names the conflict.
+- **Totals that are wrong throughout slow a busy station down,** and every other station waits for it. Even one contradiction does, by less. See [Size](#size).
 - **A spreadsheet may run a station's name.** Names are written as they were given, so `=1+1` becomes a formula, as can a name that starts with `+`, `-` or `@`. If you don't trust the names, import the feed and the conflicts as text.
 - **The feed and the conflicts can get out of step.** Each is saved by itself, the conflicts first. After a failed save, a crash or two runs at once, the feed's conflict numbers can point to the wrong groups or to none, until the next run.
 - **A last line that's cut short can go unnoticed.** It needn't end in a line break, so `125` cut to `1` is published as exactly 1. Make sure that a file is whole before you pass it in.
@@ -126,7 +134,7 @@ Periods and rows:
 
 Reading and writing:
 - A line that's read gives the end, the hours and the amount that its cells say. `M` or an empty cell is never read as an amount. It's a correction just when its `correction` cell says `yes`, and it's a bad line if that says anything but `yes`, `no` or nothing.
-- If a header is accepted, a column that it calls `correction`, with or without capitals, is the one that's read for corrections.
+- If a header is accepted, a column that it calls `correction`, with or without capitals, is the one that's found for corrections. That the header is refused for those capitals is only tested.
 - Nothing is saved, and no feed is printed, until the options, the lists of stations and the input have been checked. A run with both rounding options is refused. That any other bad option or line stops the run is only tested.
 - A run that writes its output exits with 1 if there were conflicts, and with 0 if there were none.
 
@@ -139,7 +147,7 @@ A search that found nothing would keep every proved rule, so these matter as muc
 - Every contradiction is found, so the accepted reports agree. No conflict has a needless member, and the accepted reports rule out no report of the input.
 - Good input and options are accepted, and bad ones are refused, so a bad line is never just skipped.
 - Each output goes where it was asked for. No output overwrites the input or the other output (test/files.py), or any list of stations (test/run.sh).
-- Passing the options in and the exit code out, splitting the input into lines and cells, finding the columns by name, gathering the lines by station, and finding how far they reach.
+- Passing the options in and the exit code out, splitting the input into lines and cells, finding the columns by name, trimming the stations' names, gathering the lines by station, and finding how far they reach.
 - A conflict never lists the number of a replaced line. A replaced amount changes nothing that's written, and nor does a `correction` column with no corrections. Of those, only which reports a station has is proved.
 - Reading the names from every list of stations, passing them on, and refusing a bad list.
 - The text of the `reports` and `conflicts` cells and of the statuses other than `exact`, the list of conflicts, and writing the CSV.
@@ -148,10 +156,21 @@ A search that found nothing would keep every proved rule, so these matter as muc
 
 The main test draws whole runs (src/runs.tests), with and without `--rounded`, and with reports at odd times, wrong and missing reports, corrections, periods such as 90 minutes, and `--from` and `--to` anywhere. src/audit.tests then reads what was printed. It checks that the accepted reports allow each bound, that the `reports` cell alone rules out anything beyond it, and that the conflicts keep the rules above. It judges by src/plain.tests, which shares nothing with the search, and is itself compared with trying every weather over five hours, and every rainfall in eighths of a tenth over three.
 
-Drawn records last up to five days. test/large.py runs up to 30 years through the built program, but only checks that the bounds hold the real weather, that most periods are exact, that each conflict has a wrong report, and that nothing set aside is cited. test/wrong_reports.py checks that wrong reports don't slow a busy station down by much. test/rounded.py runs a year of rounded totals, checks the bounds and conflicts against the real rain, and compares its time with that of unrounded ones. test/corrections.py checks that 30 years with some or all totals corrected give the feed of a record that was right to begin with, in not much more time.
+Drawn records last up to five days, and some have about two hundred totals that overlap at once. Such a station's chains are found by another search, which is also compared with the usual one and with trying every route. test/large.py runs up to 30 years through the built program, but only checks that the bounds hold the real weather, that most periods are exact, that each conflict has a wrong report, and that nothing set aside is cited. test/busy.py checks that three days of true totals, renewed every minute, take under ten seconds in five climates, and that the bounds hold the real rain. test/wrong_reports.py checks that wrong reports, up to one in ten, don't slow a station down by much if it reports no more often than every ten minutes. test/rounded.py runs a year of rounded totals, checks the bounds and conflicts against the real rain, and compares its time with that of unrounded ones. test/corrections.py checks that 30 years with some or all totals corrected give the feed of a record that was right to begin with, in not much more time.
 
 ## Size
-The input is held in memory. A year of reports from 1,000 stations, 11 million lines, took 25 s and 1.9 GB. Rounding made that no slower, and nor did correcting one total in a hundred. Correcting every one, which doubles the lines, took about a quarter longer and 4.7 GB. A year of 1, 6, 12 and 24-hour totals renewed every hour took up to about three times as long with rounding as without, and under a second. Time grows in proportion to the length of the record, but with the square of three things:
-- How many totals overlap at once. A month of 24-hour totals renewed every five minutes took 12 s, or 20 s with one in a thousand wrong. Three days of them, renewed every minute, took two minutes.
-- The size of one conflict. One with 7,300 reports took 10 s.
-- How far a subtraction has to reach, since each row cites all of it. From 12-hour totals every six hours and a single 6-hour total, 400 days of unbroken rain gave a feed of 37 MB. Dry spells keep real ones shorter.
+The input is held in memory. A year of reports from 1,000 stations, 11 million lines, took 9 s and 2 GB. Rounding made that no slower. Correcting every total, which doubles the lines, took 11 s and 4.9 GB. A year of 1, 6, 12 and 24-hour totals renewed every hour took well under a second, with or without rounding.
+
+A busy station, with many totals that overlap at once, is quick if they all agree. These times are with `-p 6h`:
+
+| One station's totals | All true | Some wrong | 24-hour totals wrong throughout |
+|-|-|-|-|
+| Every five minutes for a month | 0.1 s | 2 s, with one in a thousand wrong | 83 s |
+| Every minute for three days | Under 0.1 s | 30 to 45 s, with one to four wrong | Stopped after eight minutes |
+
+With true totals, three days of every minute took 0.1 s with `-p 1h`, rounded or not, and about 5 s with `-p 1m`. A month of them took 1 s with `-p 6h` and 7 s with `-p 1h`. A year of every five minutes took 10 s with `-p 6h`.
+
+Time usually grows in proportion to the length of the record, but three things make it grow faster:
+- At a busy station whose totals agree, it grows with the number of reports times the number of periods. With a contradiction, or very many periods, it grows with the square of how many totals overlap at once.
+- It grows with the square of the size of one conflict. One with 7,300 reports took 8 s.
+- It grows with the square of how far a subtraction has to reach, since each row cites all of it. From 12-hour totals every six hours and a single 6-hour total, 400 days of unbroken rain gave a feed of 37 MB. Dry spells keep real ones shorter.
