@@ -4,14 +4,7 @@ import server/scenarios { CommandResult, read_file, run_command, write_file }
 import ./command { feed_header, header, refused, rows_written, sample_feed, with_tool }
 import ./runs { Run }
 
-const two_lists = "--rounded-stations north.csv --rounded-stations south.csv"
-
 const some_stations: List<Text> = ["Leeds", "Oban", "Tiree", "Wick"]
-
-fn write_two_lists() {
-  write_file("north.csv", "station\nOban\n")
-  write_file("south.csv", "station\nLeeds\n")
-}
 
 // Writes up to four lists of any of those stations. Returns their names and the options for them.
 fn write_drawn_lists(seed: u32) -> (Map<Text, List<Text>>, Text) {
@@ -81,8 +74,10 @@ test "a second list of stations adds to the first" with scenarios {
 
     """
   with_tool(() => {
-    write_two_lists()
-    expect run_command("-p 6h {two_lists}", input: reports) == CommandResult { stdout: expected }
+    write_file("north.csv", "station\nOban\n")
+    write_file("south.csv", "station\nLeeds\n")
+    command = "-p 6h --rounded-stations north.csv --rounded-stations south.csv"
+    expect run_command(command, input: reports) == CommandResult { stdout: expected }
   })
 }
 
@@ -134,34 +129,17 @@ test "a bad list is refused by name, and so is a list with --rounded" with scena
   })
 }
 
-test "no output overwrites the list of stations" with scenarios {
-  option = each("--out", "--conflicts")
-  with_tool(() => {
-    write_file("list.csv", "station\nOban\n")
-    expect run_command("in -p 6h --rounded-stations list.csv {option} ./list.csv")
-      == refused("{option} would overwrite the list of stations")
-    expect read_file("list.csv") == "station\nOban\n"
-  })
-}
-
-test "the feed doesn't overwrite the first of two lists" with scenarios {
-  with_tool(() => {
-    write_two_lists()
-    expect run_command("in -p 6h {two_lists} --out north.csv")
-      == refused("--out would overwrite the list of stations")
-    expect read_file("north.csv") == "station\nOban\n"
-  })
-}
-
 test "every list is checked, and no output overwrites any" (seed: u32) with scenarios {
   with_tool(() => {
     (lists, options) = write_drawn_lists(seed)
     for list, _ in lists {
       contents = read_file(list) else panic("the list was written")
       for output in ["--out", "--conflicts"] {
-        expect run_command("in -p 6h{options} {output} ./{list}")
-          == refused("{output} would overwrite the list of stations")
-        expect read_file(list) == contents
+        for path in [list, "./{list}"] {
+          expect run_command("in -p 6h{options} {output} {path}")
+            == refused("{output} would overwrite the list of stations")
+          expect read_file(list) == contents
+        }
       }
 
       write_file(list, "station\n \n")
