@@ -50,11 +50,11 @@ fn read_members(conflicts: Str) -> List<Member> {
   })
 }
 
-pub fn moment_in(cell: Str) -> Moment { time.parse(cell) else panic("the cell isn't a time") }
+fn moment_in(cell: Str) -> Moment { time.parse(cell) else panic("the cell isn't a time") }
 
 fn number_in(cell: Str) -> Int { cell.to_int() else panic("the cell isn't a number") }
 
-pub fn value_in(cell: Str) -> Int {
+fn value_in(cell: Str) -> Int {
   match cell {
     "0" => -1
     "T" => 0

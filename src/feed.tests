@@ -1,7 +1,7 @@
 // The feed's bounds, periods and conflicts, at stations that don't round.
 import random
 import server/scenarios { CommandResult, run_command }
-import ./audit { moment_in, value_in }
+import ./audit
 import ./command {
   contradictory, contradictory_feed, feed_header, header, sample, sample_feed, with_tool,
 }
@@ -48,15 +48,12 @@ test "a week of the largest hourly totals adds up exactly, and cites every one" 
 test "each row of the feed holds the weather that was reported" (seed: u32) {
   (hourly, reports) = model.long_record(seed, 72)
   for length in [1, 4, 6, 24, 36] {
-    for row in csv.rows(feed_of(rows_of("a", reports), 1h * length), ',')[1..] {
-      [_, start, end, status, amount, least, most, _, conflicts] =
-        row else panic("a row has nine cells")
-      window = rain.Window { start: moment_in(start), end: moment_in(end) }
-      fell = model.observed(hourly, window)
-      expect value_in(least) <= fell and (most == "" or fell <= value_in(most))
-      expect (status == "exact") == (least == most)
-      expect amount == if least == most { least } else { "" }
-      expect conflicts == ""
+    for row in audit.read_rows(feed_of(rows_of("a", reports), 1h * length), :whole) {
+      fell = model.observed(hourly, row.window)
+      expect row.least <= fell <= (row.most else fell)
+      expect (row.status == "exact") == (row.most == row.least)
+      expect row.amount == if row.most == row.least { row.most } else { none }
+      expect row.conflict_numbers.is_empty()
     }
   }
 }
