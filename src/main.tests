@@ -1,12 +1,31 @@
 // The command's options, and what it reads and refuses. Its other tests are in feed.tests,
 // rounding.tests, lists.tests, corrections.tests, saving.tests and drawn.tests.
 import server/scenarios { CommandResult, read_file, run_command, start_command, write_file }
-import ./command { feed_header, marked_header, refused, sample, sample_feed, with_tool }
+import ./command { feed_header, header, marked_header, refused, sample, sample_feed, with_tool }
 
 test "of any other option that's repeated, the last wins" with scenarios {
   with_tool(() => {
     expect run_command("in -p 1h -p 6h -o first -o last") == CommandResult {}
     expect read_file("first") is none and read_file("last") == sample_feed
+  })
+}
+
+test "a spreadsheet's file is read, and its stations are listed in byte order" with scenarios {
+  lines = [
+    "amount,note,hours,end,station",
+    " 7 ,wet,6,2027-01-09T07:00:00+01:00,\"Ås, Norway\"",
+    "T,,1,2027-01-09T06:00:00Z,alta",
+    "M,,24,2027-01-09T06:00:00Z,Wick",
+  ]
+  expected = feed_header + """
+    Wick,2027-01-07T00:00:00Z,2027-01-14T00:00:00Z,unknown,,0,,,
+    alta,2027-01-07T00:00:00Z,2027-01-14T00:00:00Z,at_least,,T,,1h@2027-01-09T06:00:00Z=T,
+    "Ås, Norway",2027-01-07T00:00:00Z,2027-01-14T00:00:00Z,at_least,,7,,6h@2027-01-09T06:00:00Z=7,
+
+    """
+  with_tool(() => {
+    write_file("reports.csv", lines.join("\r\n"))
+    expect run_command("reports.csv -p 1w") == CommandResult { stdout: expected }
   })
 }
 
@@ -39,6 +58,24 @@ test "a name with nothing else is blank" with scenarios {
     """
   with_tool(() => {
     expect run_command("-p 6h", input: reports) == refused("line 3: the station is blank")
+  })
+}
+
+test "every bad line is named, and no feed is printed" with scenarios {
+  reports = header + """
+    Oban,2027-01-08T06:00:00Z,3,10
+    Oban,2027-01-08T12:00:00Z,6,4
+    Oban,2027-01-08T18:00:00Z,6,4294967296
+    """
+  with_tool(() => {
+    expect run_command("-p 6h", input: reports) == CommandResult {
+      exit_code: 2,
+      stderr: """
+        rainfeed: line 2: the hours must be 1, 6, 12 or 24
+        rainfeed: line 4: the amount is too large
+
+        """,
+    }
   })
 }
 
