@@ -1,13 +1,12 @@
 #!/usr/bin/env python3
 """Runs the built program on a long record with corrections, and on one that never needed them."""
-import os
 import random
-import subprocess
 from datetime import datetime, timedelta
-from itertools import accumulate
+
+from common import HEADER, gauge_readings, run
 
 rng = random.Random(1)
-readings = list(accumulate((rng.choice([0, 0, 0, 3]) for _ in range(30 * 365 * 24)), initial=0))
+readings = gauge_readings(rng.choice([0, 0, 0, 3]) for _ in range(30 * 365 * 24))
 times = [(datetime(1997, 1, 1) + timedelta(hours=hour)).isoformat() for hour in range(len(readings))]
 totals = [
     (f"a,{times[end]}Z,{hours}", readings[end] - readings[end - hours])
@@ -18,13 +17,7 @@ totals = [
 
 def feed_and_cpu_seconds(lines):
     rng.shuffle(lines)
-    text = "\n".join(["station,end,hours,amount,correction", *lines])
-    before = os.times().children_user
-    run = subprocess.run(
-        [os.environ["PROGRAM"], "-p", "6h"], input=text, text=True, capture_output=True, timeout=60
-    )
-    assert (run.returncode, run.stderr) == (0, ""), run.stderr[:1000]
-    return run.stdout, os.times().children_user - before
+    return run(["-p", "6h"], [f"{HEADER},correction", *lines], exit_code=0, timeout=60)
 
 
 expected, honest = feed_and_cpu_seconds([f"{total},{amount}," for total, amount in totals])

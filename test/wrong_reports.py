@@ -1,38 +1,31 @@
 #!/usr/bin/env python3
 """Times the built program on stations whose totals overlap a lot, and are sometimes wrong."""
-import os
 import random
-import subprocess
 from datetime import datetime, timedelta
-from itertools import accumulate
+
+from common import HEADER, gauge_readings, run, wet_spells
 
 
 def reports(minutes, lengths, days, error_rate):
     """Renews a total of each length every few minutes. The error rate doesn't change the rain."""
     weather, errors = random.Random(1), random.Random(2)
     per_hour = 60 // minutes
-    fell, is_wet = [], False
-    for _ in range(days * 24 * per_hour):
-        is_wet ^= weather.random() < (0.15 if is_wet else 0.02) / per_hour
-        fell.append(weather.randint(1, 3) if is_wet else 0)
-    readings = list(accumulate(fell, initial=0))
+    spells = wet_spells(weather, days * 24 * per_hour, start=0.02 / per_hour, stop=0.15 / per_hour)
+    readings = gauge_readings(weather.randint(1, 3) if is_wet else 0 for is_wet in spells)
 
-    lines = ["station,end,hours,amount"]
+    lines = [HEADER]
     for hours in lengths:
         for end in range(hours * per_hour, len(readings)):
             amount = readings[end] - readings[end - hours * per_hour]
             amount += errors.random() < error_rate
             time = datetime(2027, 1, 1) + timedelta(minutes=end * minutes)
             lines.append(f"a,{time:%Y-%m-%dT%H:%M:%SZ},{hours},{amount}")
-    return "\n".join(lines)
+    return lines
 
 
-def cpu_seconds(text, exit_code):
-    arguments = [os.environ["PROGRAM"], "-p", "1h", "--conflicts", "groups.csv"]
-    before = os.times().children_user
-    run = subprocess.run(arguments, input=text, text=True, capture_output=True, timeout=60)
-    assert run.returncode == exit_code, run.stderr
-    return os.times().children_user - before
+def cpu_seconds(lines, exit_code):
+    arguments = ["-p", "1h", "--conflicts", "groups.csv"]
+    return run(arguments, lines, exit_code=exit_code, timeout=60).cpu_seconds
 
 
 # Setting reports aside may take a few times as long as the feed does. README.md has the times for
