@@ -2,9 +2,9 @@
 import csv
 import time
 import ./conflict { is_in_any }
+import ./corrections { Station }
 import ./disputes { Disputes, are_conflicts_during }
 import ./estimate { Estimate }
-import ./input { Station }
 import ./periods { Periods, Schedule }
 import ./rain { Precision, Report, are_among, stands_for }
 import ./screening { Screening }

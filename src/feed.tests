@@ -5,6 +5,7 @@ import ./audit
 import ./command {
   contradictory, contradictory_feed, feed_header, header, sample, sample_feed, with_tool,
 }
+import ./input
 import ./model
 import ./samples
 
