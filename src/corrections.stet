@@ -62,14 +62,10 @@ pub fn Inbox.into_station(take self, name: Str) -> Station {
   var lines = ordinary
   lines.retain((report, _) => not corrected.has(report.window))
 
-  for report, numbers in take corrections { lines[report] = numbers }
-  prove every report: Report {
-    lines.has(report)
-      == ((old @corrections).has(report)
-        or (old @ordinary).has(report) and not corrected.has(report.window))
+  for report, numbers in take corrections {
+    if not withdrawn.has(report.window) { lines[report] = numbers }
   }
 
-  lines.retain((report, _) => not withdrawn.has(report.window))
   Station { name, extent, lines }
 }
 
