@@ -19,57 +19,62 @@ pub table Problem  | message: Str {
 // Says what's wrong with each bad line.
 pub data InvalidInput { messages: List<Text> }
 
-// How many cells a row has, and where each column is among them.
-type Columns { count: Size, station: Size, end: Size, hours: Size, amount: Size, correction: Size? }
+// Where each column is among a row's cells.
+type Columns { station: Size, end: Size, hours: Size, amount: Size, correction: Size? }
 
-// Returns the stations in order of their names. One bad line makes the whole input invalid.
+// Returns the stations in order of their names.
 pub fn read_stations(text: Str) -> List<Station> {
-  var inboxes = Map<Text, Inbox>(), messages = List<Text>()
-  {
-    // `csv.named_reader` would refuse two other columns with the same name.
-    var reader = csv.reader(text, ',')
-    columns = find_columns(if reader.next() { reader.row } else { [] })
-    while reader.next() {
-      row = parse_row(reader.row, columns) catch problem {
-        messages.push("line {reader.line}: {problem.message}")
-        continue
-      }
+  var inboxes = Map<Text, Inbox>()
+  read_table(text, find_columns, (cells, columns, line) => {
+    row = parse_row(cells, columns)
+    edit inbox = inboxes.get_or_insert_by(row.station, () => Inbox(row.window))
+    inbox.add(row, line)
+  })
 
-      edit inbox = inboxes.get_or_insert_by(row.station, () => Inbox(row.window))
-      inbox.add(row, reader.line)
-    }
-  } catch csv.ParseError(error) {
-    messages.push("line {error.line}: {error.kind.message()}")
-  }
-
-  if not messages.is_empty() { fail InvalidInput { messages } }
   var sorted = List<Station>()
   for name, inbox in take inboxes { sorted.push(inbox.into_station(name)) }
   sorted.sort_by(station => station.name[..])
   sorted
 }
 
-// Returns the names in a list's station column. One bad line makes the whole list invalid.
+// Returns the names in a list's station column.
 pub fn read_station_names(text: Str) -> Set<Text> {
-  var names = Set<Text>(), messages = List<Text>()
-  {
-    var reader = csv.reader(text, ',')
-    header: List<Text> = if reader.next() { reader.row } else { [] }
-    column = find_column(header, "station")
-    while reader.next() {
-      name = parse_station(reader.row, header.size, column) catch problem {
-        messages.push("line {reader.line}: {problem.message}")
-        continue
-      }
+  var names = Set<Text>()
+  read_table(
+    text,
+    header => find_column(header, "station"),
+    (cells, column, _) => { names.add(parse_station(cells[column])) },
+  )
 
-      names.add(name)
+  names
+}
+
+// Passes `read_row` each row's cells, what `read_header` returned, and the row's line number. One
+// bad line makes the whole table invalid, but it's read on so that the others are named too.
+fn read_table<Header>(
+  text: Str,
+  read_header: fn([Text]) -> Header fails InvalidInput,
+  read_row: fn([Text], Header, Int) fails Problem,
+) {
+  var messages = List<Text>()
+  {
+    // `csv.named_reader` would refuse two other columns with the same name.
+    var reader = csv.reader(text, ',')
+    names: List<Text> = if reader.next() { reader.row } else { [] }
+    header = read_header(names)
+    while reader.next() {
+      {
+        if reader.row.size != names.size { fail Problem.wrong_cell_count }
+        read_row(reader.row, header, reader.line)
+      } catch problem {
+        messages.push("line {reader.line}: {problem.message}")
+      }
     }
   } catch csv.ParseError(error) {
     messages.push("line {error.line}: {error.kind.message()}")
   }
 
   if not messages.is_empty() { fail InvalidInput { messages } }
-  names
 }
 
 fn find_columns(header: [Text]) -> Columns {
@@ -90,7 +95,6 @@ fn find_columns(header: [Text]) -> Columns {
   }
 
   Columns {
-    count: header.size,
     station: find_column(header, "station"),
     end: find_column(header, "end"),
     hours: find_column(header, "hours"),
@@ -130,7 +134,7 @@ fn parse_row(cells: [Text], columns: Columns) -> Row {
     result.is_correction == (mark == "yes") and mark is "yes" | "no" | ""
   }
 
-  station = parse_station(cells, columns.count, columns.station)
+  station = parse_station(cells[columns.station])
   end = time.parse(cells[columns.end].trim()) else fail Problem.bad_end
   hours = cells[columns.hours].trim().to_int() else fail Problem.bad_hours
   if hours is not 1 | 6 | 12 | 24 { fail Problem.bad_hours }
@@ -147,10 +151,8 @@ fn parse_correction(cell: Str) -> Bool {
   }
 }
 
-// Every row, of reports or of a list, has as many cells as its header and names a station.
-fn parse_station(cells: [Text], cell_count: Size, column: Size) -> Str {
-  if cells.size != cell_count { fail Problem.wrong_cell_count }
-  station = trim_name(cells[column])
+fn parse_station(cell: Str) -> Str {
+  station = trim_name(cell)
   if station.is_empty() { fail Problem.no_station }
   station
 }
