@@ -66,6 +66,12 @@ pub fn Inbox.into_station(take self, name: Str) -> Station {
     if not withdrawn.has(report.window) { lines[report] = numbers }
   }
 
+  prove every report: Report {
+    lines.has(report)
+      == ((old @corrections).has(report) and not withdrawn.has(report.window)
+        or (old @ordinary).has(report) and not corrected.has(report.window))
+  }
+
   Station { name, extent, lines }
 }
 
