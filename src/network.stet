@@ -36,7 +36,7 @@ pub type Network {
   columns: List<Column> = [],
   routes: List<Route?> = [],
   search: Search? = none,  // If there's one, the reports agree, and no routes are kept.
-  withdrawn: Set<Report> = Set(),
+  left_out: Set<Report> = Set(),
   // How many columns the forward pass has filled without meeting a contradiction.
   filled: Size = 0,
 }
@@ -194,7 +194,7 @@ fn Network.fill_column(edit self, node: Node) {
   for index in @reports.partition_point(report => report.window.end < end)..@reports.size {
     report = @reports[index]
     if report.window.end != end { break }
-    if @withdrawn.has(report) { continue }
+    if @left_out.has(report) { continue }
     start = @moments.partition_point(moment => moment < report.window.start)
     @offer(@slot(node, start), @route_across(index, @measure.subtracted(report.amount)))
     if @measure.added(report.amount) is some(limit) {
@@ -210,7 +210,7 @@ fn Network.fill_column(edit self, node: Node) {
 }
 
 // Goes on with the forward pass until it finds a chain that leads from a moment back to itself with
-// a negative limit. Withdraw one of that chain's reports before asking for the next.
+// a negative limit. Set aside one of that chain's reports before asking for the next.
 pub fn Network.find_contradiction(edit self) -> Chain? {
   claim @reports == old @reports and @measure == old @measure
   claim if result is some(found) { found.measure == @measure and found.only_uses(@reports) }
@@ -243,8 +243,8 @@ fn Network.negative_loop(self, node: Node) -> Chain? {
 }
 
 // Leaves a report out, and winds the forward pass back to before it was used.
-pub fn Network.withdraw(edit self, report: Report) {
-  @withdrawn.add(report)
+pub fn Network.set_aside(edit self, report: Report) {
+  @left_out.add(report)
   @filled = min(@filled, @moments.partition_point(moment => moment < report.window.end))
 }
 

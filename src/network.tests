@@ -4,16 +4,18 @@ import ./plain
 import ./runs
 import ./samples
 
-test "contradictions are found until the rest agree, and never use a withdrawn report" (seed: u32) {
+test "contradictions are found until the other reports agree, and never use one set aside" (
+  seed: u32,
+) {
   var left = model.small_reports(seed, errors_in_ten: 6), rng = random.new(seed)
   precision = each(rain.Precision.all)
   for measure in chain.measures_for(precision) {
     var network = Network(measure, left, [])
     while network.find_contradiction() is some(circuit) {
       expect circuit.reports().all(report => left.has(report))
-      withdrawn = rng.choice(circuit.reports()) else panic("a contradiction has reports")
-      network.withdraw(withdrawn)
-      left.retain(report => report != withdrawn)
+      chosen = rng.choice(circuit.reports()) else panic("a contradiction has reports")
+      network.set_aside(chosen)
+      left.retain(report => report != chosen)
     }
   }
 

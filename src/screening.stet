@@ -84,7 +84,7 @@ fn Screening.remove_contradictions(edit self, measure: Measure) {
     }
 
     found = without_bystanders(Conflict(circuit))
-    for report in found.reports { network.withdraw(report) }
+    for report in found.reports { network.set_aside(report) }
     set_aside.extend(found.reports)
     @conflicts.push(found)
   }
