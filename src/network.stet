@@ -1,7 +1,6 @@
 // Finds the best chains among one station's reports, in one measure.
 //
-// The moments at which reports start and end are the nodes of a graph, and the best chain is a
-// shortest path in it. Reports only join nodes that are close in time, so routes are kept just for
+// Reports only join nodes that are close in time, so routes are kept just for
 // the pairs that some report or question spans. One pass forward finds the best route for each pair
 // by way of earlier nodes, and one pass backward lets the later nodes in. Each takes time in
 // proportion to the length of the record, however far a chain reaches.
@@ -10,12 +9,10 @@
 // many do, and they agree, no routes are kept, and each chain is searched for when it's asked for.
 // Contradictions are always left to the forward pass, since the order in which it meets them
 // decides which reports are set aside.
-import ./chain { Chain, Limit, Measure, Step, at_most }
+import ./chain { Chain, Limit, Measure, at_most }
+import ./graph { Graph, Link, Node, Ranking }
 import ./rain { Report, Window, are_among }
-import ./search { Link, Search }
-
-// A position in the network's list of moments.
-type Node = Size
+import ./search { Search }
 
 // Routes take up most of a busy station's memory, so these positions are kept small.
 type Way = slip_back | across(report: u32) | through(node: u32)
@@ -24,15 +21,8 @@ type Route { limit: Limit, report_count: Int, way: Way }
 // A node's routes to and from each of the nodes from `first` up to itself.
 type Column { first: Node, offset: Size }
 
-// What makes one chain narrower than another. A network that goes by totals alone cites no report
-// just to exclude a total, but it can miss a contradiction.
-pub type Ranking = by_limit | by_total
-
 pub type Network {
-  pub readonly measure: Measure,
-  ranking: Ranking,
-  pub readonly reports: List<Report>,
-  moments: List<Moment>,
+  pub readonly graph: Graph,
   columns: List<Column> = [],
   routes: List<Route?> = [],
   search: Search? = none,  // If there's one, the reports agree, and no routes are kept.
@@ -51,13 +41,13 @@ pub fn Network.new(
   ranking: Ranking = :by_limit,
   question_count: Int = 0,
 ) -> Network {
-  claim result.measure == measure and are_among(result.reports, reports)
+  claim result.graph.measure == measure and are_among(result.graph.reports, reports)
 
   useful = reports.filter(
     report => measure.subtracted(report.amount).is_negative()
       or measure.added(report.amount) is not none
   )
-  var network = Network { measure, ranking, reports: useful, moments: rain.moments_of(useful) }
+  var network = Network { graph: Graph(measure, useful, ranking) }
   slot_count = network.lay_out(questions)
   network.search = network.quicker_search(max(questions.size, question_count))
   if network.search is none { network.routes = List.filled(slot_count, none) }
@@ -66,10 +56,11 @@ pub fn Network.new(
 
 // Returns how many slots the routes need.
 fn Network.lay_out(edit self, questions: [Window]) -> Int {
-  var firsts = List.filled_by(@moments.size, node => max(node - 1, 0))
-  for window in @reports.map(report => report.window) + questions {
+  var firsts = List.filled_by(@graph.node_count(), node => max(node - 1, 0))
+  for span in @graph.spans { firsts[span.end] = min(firsts[span.end], span.start) }
+  for window in questions {
     for (from, to) in [(window.start, window.end), (window.end, window.start)] {
-      (origin, target) = @nodes_for(from, to) else continue
+      (origin, target) = @graph.nodes_for(from, to) else continue
       edit first = firsts[max(origin, target)]
       first = min(first, min(origin, target))
     }
@@ -104,37 +95,10 @@ fn Network.quicker_search(self, question_count: Int) -> Search? {
   }
 
   if joins == 0 { return none }
-  joins_per_link = joins / (@moments.size + 2 * @reports.size)
+  joins_per_link = joins / (@graph.node_count() + 2 * @graph.reports.size)
   sweep_count = (joins_per_link - joins_per_question * question_count) / joins_per_sweep
   if sweep_count < min_sweep_count { return none }
-  Search(@moments.size, @links(), sweep_count)
-}
-
-fn Network.links(self) -> List<Link> {
-  var links = List<Link>()
-  for node in 1..@moments.size {
-    links.push(Link { from: node, to: node - 1, limit: at_most(0) })
-  }
-
-  for index, report in @reports {
-    start = @moments.partition_point(moment => moment < report.window.start)
-    end = @moments.partition_point(moment => moment < report.window.end)
-    back = @ranked(@measure.subtracted(report.amount))
-    links.push(Link { from: end, to: start, limit: back, report: index })
-    if @measure.added(report.amount) is some(limit) {
-      links.push(Link { from: start, to: end, limit: @ranked(limit), report: index })
-    }
-  }
-
-  links
-}
-
-// Where a chain between two moments joins the network and leaves it, by slipping back at each end.
-fn Network.nodes_for(self, from: Moment, to: Moment) -> (Node, Node)? {
-  after_origin = @moments.partition_point(moment => moment <= from)
-  target = @moments.partition_point(moment => moment < to)
-  if after_origin == 0 or target == @moments.size { return none }
-  (after_origin - 1, target)
+  Search(@graph.node_count(), @graph.links(), sweep_count)
 }
 
 fn Network.slot(self, from: Node, to: Node) -> Int {
@@ -174,12 +138,9 @@ fn Network.offer_joined(edit self, slot: Int, first_slot: Int, middle: Node, sec
   })
 }
 
-fn Network.ranked(self, limit: Limit) -> Limit {
-  if @ranking is :by_total { at_most(limit.total) } else { limit }
-}
-
-fn Network.route_across(self, index: Size, limit: Limit) -> Route {
-  Route { limit: @ranked(limit), report_count: 1, way: :across(u32(index)) }
+fn Network.offer_across(edit self, link: Link, index: Size) {
+  route = Route { limit: link.limit, report_count: 1, way: :across(u32(index)) }
+  @offer(@slot(link.from, link.to), route)
 }
 
 // Finds a node's routes by way of earlier nodes. They depend on no report that ends after it.
@@ -190,16 +151,11 @@ fn Network.fill_column(edit self, node: Node) {
     @routes[@slot(node, earlier)] = Route { limit: at_most(0), report_count: 0, way: :slip_back }
   }
 
-  end = @moments[node]
-  for index in @reports.partition_point(report => report.window.end < end)..@reports.size {
-    report = @reports[index]
-    if report.window.end != end { break }
-    if @left_out.has(report) { continue }
-    start = @moments.partition_point(moment => moment < report.window.start)
-    @offer(@slot(node, start), @route_across(index, @measure.subtracted(report.amount)))
-    if @measure.added(report.amount) is some(limit) {
-      @offer(@slot(start, node), @route_across(index, limit))
-    }
+  for index in @graph.spans.partition_point(span => span.end < node)..@graph.spans.size {
+    if @graph.spans[index].end != node { break }
+    if @left_out.has(@graph.reports[index]) { continue }
+    @offer_across(@graph.subtracting(index), index)
+    if @graph.adding(index) is some(link) { @offer_across(link, index) }
   }
 
   for earlier in first..node {
@@ -212,11 +168,13 @@ fn Network.fill_column(edit self, node: Node) {
 // Goes on with the forward pass until it finds a chain that leads from a moment back to itself with
 // a negative limit. Set aside one of that chain's reports before asking for the next.
 pub fn Network.find_contradiction(edit self) -> Chain? {
-  claim @reports == old @reports and @measure == old @measure
-  claim if result is some(found) { found.measure == @measure and found.only_uses(@reports) }
+  claim @graph.reports == old @graph.reports and @graph.measure == old @graph.measure
+  claim if result is some(found) {
+    found.measure == @graph.measure and found.only_uses(@graph.reports)
+  }
 
   if @search is not none { return none }
-  while @filled < @moments.size {
+  while @filled < @graph.node_count() {
     @fill_column(@filled)
     if @negative_loop(@filled) is some(found) { return found }
     @filled += 1
@@ -226,17 +184,16 @@ pub fn Network.find_contradiction(edit self) -> Chain? {
 }
 
 fn Network.negative_loop(self, node: Node) -> Chain? {
-  claim if result is some(found) { found.measure == @measure and found.only_uses(@reports) }
+  claim if result is some(found) {
+    found.measure == @graph.measure and found.only_uses(@graph.reports)
+  }
 
   for earlier in reverse @columns[node].first..node {
     there = @routes[@slot(earlier, node)] else continue
     back = @routes[@slot(node, earlier)] else continue
     if not there.limit.plus(back.limit).is_negative() { continue }
 
-    var steps = List<Step>()
-    @add_steps(edit steps, earlier, node)
-    @add_steps(edit steps, node, earlier)
-    return Chain { measure: @measure, steps }
+    return @graph.chain_along(@links_between(earlier, node) + @links_between(node, earlier))
   }
 
   none
@@ -245,18 +202,18 @@ fn Network.negative_loop(self, node: Node) -> Chain? {
 // Leaves a report out, and winds the forward pass back to before it was used.
 pub fn Network.set_aside(edit self, report: Report) {
   @left_out.add(report)
-  @filled = min(@filled, @moments.partition_point(moment => moment < report.window.end))
+  @filled = min(@filled, @graph.node_at(report.window.end))
 }
 
 // Makes every route the best there is. The reports mustn't contradict one another.
 pub fn Network.solve(edit self) {
-  claim @reports == old @reports and @measure == old @measure
+  claim @graph.reports == old @graph.reports and @graph.measure == old @graph.measure
 
   if @search is not none { return }
   if @find_contradiction() is not none { panic("the accepted reports contradict one another") }
 
   var neighbors = List<Node>()  // These are the later nodes that have routes to `node`.
-  for node in reverse 0..@moments.size {
+  for node in reverse 0..@graph.node_count() {
     neighbors.retain(later => @columns[later].first <= node)
     for later in neighbors {
       for middle in neighbors {
@@ -271,38 +228,33 @@ pub fn Network.solve(edit self) {
 
 // After `solve`, returns the chain with the lowest limit between two moments, if there's any chain.
 pub fn Network.best_chain(self, from: Moment, to: Moment) -> Chain? {
-  claim if result is some(found) { found.measure == @measure and found.only_uses(@reports) }
-
-  var steps = List<Step>()
-  if @nodes_for(from, to) is some((origin, target)) and (from < to or target < origin) {
-    if @search is some(found) {
-      for link in try found.best_route(origin, target) {
-        index = link.report else continue
-        steps.push(Step { report: @reports[index], is_added: link.from < link.to })
-      }
-    } else {
-      if @routes[@slot(origin, target)] is none { return none }
-      @add_steps(edit steps, origin, target)
-    }
-  } else if from < to {
-    return none
+  claim if result is some(found) {
+    found.measure == @graph.measure and found.only_uses(@graph.reports)
   }
 
-  Chain { measure: @measure, steps }
+  if @graph.nodes_for(from, to) is some((origin, target)) and (from < to or target < origin) {
+    if @search is some(found) {
+      return @graph.chain_along(try found.best_route(origin, target))
+    }
+
+    if @routes[@slot(origin, target)] is none { return none }
+    return @graph.chain_along(@links_between(origin, target))
+  }
+
+  if from < to { none } else { @graph.chain_along([]) }
 }
 
-fn Network.add_steps(self, edit steps: List<Step>, origin: Node, target: Node) {
-  claim if every step in old steps { @reports.has(step.report) } {
-    every step in steps { @reports.has(step.report) }
-  }
-
-  var legs: List<(Node, Node)> = [(origin, target)]
+// The links of the route that's kept between two nodes, leaving out those that slip back.
+fn Network.links_between(self, origin: Node, target: Node) -> List<Link> {
+  var links = List<Link>(), legs: List<(Node, Node)> = [(origin, target)]
   while legs.pop() is some((from, to)) {
     route = @routes[@slot(from, to)] else panic("each leg of a route has a route")
     match route.way {
       :slip_back => {}
-      :across(index) => steps.push(Step { report: @reports[index], is_added: from < to })
+      :across(index) => links.push(Link { from, to, limit: route.limit, report: index })
       :through(middle) => legs.extend([(middle, to), (from, middle)])
     }
   }
+
+  links
 }

@@ -44,7 +44,10 @@ test "no smaller set of reports gives a chain's upper bound" (seed: u32) {
 
 // The same network, but with a search however few reports it has.
 fn with_search(network: Network) -> Network {
-  Network { ..network, search: Search(network.moments.size, network.links(), sweep_count: 9999) }
+  Network {
+    ..network,
+    search: Search(network.graph.node_count(), network.graph.links(), sweep_count: 9999),
+  }
 }
 
 test "a search is only made of reports in which the forward pass finds no contradiction" (
@@ -69,7 +72,7 @@ test "a search finds the limits that the passes do, and with no more reports" (s
       expect (kept is none) == (found is none)
       (some(one), some(other)) = (kept, found) else continue
       limits = [one, other].map(
-        best => network.ranked(best.limit(from, to) else panic("the chain has a gap"))
+        best => network.graph.ranked(best.limit(from, to) else panic("the chain has a gap"))
       )
       expect limits[0] == limits[1] and other.steps.size <= one.steps.size
     }

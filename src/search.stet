@@ -3,12 +3,7 @@
 //
 // Dijkstra's search needs costs that are never negative. So we first find readings of the gauge
 // that fit every link, and then a link costs as much as its limit exceeds their rise across it.
-import ./chain { Limit }
-
-type Node = Size
-
-// `report` is the position of the report that it crosses, or none if it slips back in time.
-pub data Link { from: Node, to: Node, limit: Limit, report: Size? = none }
+import ./graph { Link, Node }
 
 pub type Search {
   links: List<List<Link>>,  // Those that lead from each node.

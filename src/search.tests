@@ -1,5 +1,5 @@
 import random
-import ./chain { at_most, below }
+import ./chain { Limit, at_most, below }
 
 const node_count = 5
 

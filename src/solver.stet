@@ -1,7 +1,8 @@
 // The narrowest estimates that a station's accepted reports allow.
 import ./chain { Chain, Measure, Step }
 import ./estimate { Estimate }
-import ./network { Network, Ranking }
+import ./graph { Ranking }
+import ./network { Network }
 import ./rain { Precision, Report, Window, are_among }
 
 pub type Solver {
@@ -10,8 +11,9 @@ pub type Solver {
   amounts: Network,
   traces: Network,  // This one tells a trace from dry weather.
 }
-  claim are_among(@amounts.reports, @reports) and are_among(@traces.reports, @reports)
-  claim @amounts.measure.precision == @precision and @traces.measure.precision == @precision
+  claim are_among(@amounts.graph.reports, @reports) and are_among(@traces.graph.reports, @reports)
+  claim @amounts.graph.measure.precision == @precision
+    and @traces.graph.measure.precision == @precision
 
 // `reports` have to be in order, and mustn't contradict one another. `questions` are the windows
 // that will be estimated, though one needn't be listed if no report starts or ends inside it.
@@ -56,7 +58,7 @@ pub fn Solver.estimate(self, window: Window) -> Estimate {
   claim are_among(result.reports, @reports)
 
   // Other reports may narrow the rain behind a rounded total, but it would still round the same.
-  if @precision is :rounded and report_for(window, @amounts.reports) is some(report) {
+  if @precision is :rounded and report_for(window, @amounts.graph.reports) is some(report) {
     return Estimate(
       window,
       Chain { measure: :half_tenths, steps: [Step { report, is_added: false }] },
