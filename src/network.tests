@@ -10,11 +10,11 @@ test "contradictions are found until the other reports agree, and never use one 
   var left = model.small_reports(seed, errors_in_ten: 6), rng = random.new(seed)
   precision = each(rain.Precision.all)
   for measure in chain.measures_for(precision) {
-    var network = Network(measure, left, [])
-    while network.find_contradiction() is some(circuit) {
+    var pass = pass_if_needed(measure, left) else panic("a few reports get no search")
+    while pass.find_contradiction() is some(circuit) {
       expect circuit.reports().all(report => left.has(report))
       chosen = rng.choice(circuit.reports()) else panic("a contradiction has reports")
-      network.set_aside(chosen)
+      pass.set_aside(chosen)
       left.retain(report => report != chosen)
     }
   }
@@ -31,8 +31,7 @@ fn subsets(reports: [Report]) -> List<List<Report>> {
 
 test "no smaller set of reports gives a chain's upper bound" (seed: u32) {
   reports = model.small_reports(seed, errors_in_ten: 0)
-  var network = Network(:tenths, reports, model.all_windows())
-  network.solve()
+  network = Network(:tenths, reports, model.all_windows())
   for window in model.all_windows() {
     best = network.best_chain(window.start, window.end) else continue
     most = best.limit(window.start, window.end) else panic("the chain has a gap")
@@ -42,30 +41,27 @@ test "no smaller set of reports gives a chain's upper bound" (seed: u32) {
   }
 }
 
-// The same network, but with a search however few reports it has.
-fn with_search(network: Network) -> Network {
-  Network {
-    ..network,
-    search: Search(network.graph.node_count(), network.graph.links(), sweep_count: 9999),
-  }
+// A search, however few reports the graph has.
+fn search_of(graph: Graph) -> Search? {
+  Search(graph.node_count(), graph.links(), sweep_count: 9999)
 }
 
 test "a search is only made of reports in which the forward pass finds no contradiction" (
   seed: u32,
 ) {
   reports = model.small_reports(seed, errors_in_ten: 4)
-  var network = Network(each(Measure.all), reports, [])
-  expect (with_search(network).search is none) == (network.find_contradiction() is not none)
+  var pass = pass_if_needed(each(Measure.all), reports) else panic("a few reports get no search")
+  expect (search_of(pass.graph) is none) == (pass.find_contradiction() is not none)
 }
 
 test "a search finds the limits that the passes do, and with no more reports" (seed: u32) {
   (measure, ranking) = (each(Measure.all), each(Ranking.all))
   (_, reports) = model.long_record(seed, 48, measure.precision)
   periods = List.filled_by(12, index => samples.hours(5 * index - 5, 5 * index))
-  var network = Network(measure, reports, periods, ranking)
-  searched = with_search(network)
-  expect searched.search is not none
-  network.solve()
+  network = Network(measure, reports, periods, ranking)
+  expect network.finder is :passes(_)
+  search = search_of(network.graph) else panic("honest reports agree")
+  searched = Network { ..network, finder: :search(search) }
   for period in periods {
     for (from, to) in [(period.start, period.end), (period.end, period.start)] {
       (kept, found) = (network.best_chain(from, to), searched.best_chain(from, to))
@@ -81,7 +77,8 @@ test "a search finds the limits that the passes do, and with no more reports" (s
 
 test "only a crowded record is searched, and only if it isn't asked too much" {
   (_, crowded) = runs.crowded_record(0, :whole)
-  expect Network(:tenths, crowded, []).search is not none
-  expect Network(:tenths, crowded, [], question_count: 1_000_000).search is none
-  expect Network(:tenths, model.long_record(0, 120).1, []).search is none
+  expect Network(:tenths, crowded, []).finder is :search(_)
+  expect Network(:tenths, crowded, [], question_count: 1_000_000).finder is :passes(_)
+  expect Network(:tenths, model.long_record(0, 120).1, []).finder is :passes(_)
+  expect pass_if_needed(:tenths, crowded) is none
 }

@@ -1,7 +1,7 @@
 // Decides which of a station's reports to accept.
 import ./chain { Measure }
 import ./conflict { Conflict, is_in_any }
-import ./network { Network }
+import ./network
 import ./opposition
 import ./rain { Precision, Report, are_among }
 import ./solver { Solver }
@@ -76,15 +76,16 @@ fn Screening.remove_contradictions(edit self, measure: Measure) {
   proved require measure.precision == @precision
   claim every report: Report { @has(report) == (old self).has(report) }
 
-  var network = Network(measure, @accepted, []), set_aside = Set<Report>()
-  while network.find_contradiction() is some(circuit) {
+  var pass = network.pass_if_needed(measure, @accepted) else return
+  var set_aside = Set<Report>()
+  while pass.find_contradiction() is some(circuit) {
     // What leaves the accepted reports at the end is just what the new conflicts hold.
     invariant every report: Report {
       is_in_any(report, @conflicts) == (is_in_any(report, old @conflicts) or set_aside.has(report))
     }
 
     found = without_bystanders(Conflict(circuit))
-    for report in found.reports { network.set_aside(report) }
+    for report in found.reports { pass.set_aside(report) }
     set_aside.extend(found.reports)
     @conflicts.push(found)
   }
@@ -143,8 +144,8 @@ fn conflict_among(reports: [Report], precision: Precision) -> Conflict? {
   }
 
   for measure in chain.measures_for(precision) {
-    var network = Network(measure, reports, [])
-    if network.find_contradiction() is some(circuit) { return Conflict(circuit) }
+    var pass = network.pass_if_needed(measure, reports) else continue
+    if pass.find_contradiction() is some(circuit) { return Conflict(circuit) }
   }
 
   none

@@ -1,7 +1,7 @@
 // The narrowest estimates that a station's accepted reports allow.
 import ./chain { Chain, Measure, Step }
 import ./estimate { Estimate }
-import ./graph { Ranking }
+import ./graph
 import ./network { Network }
 import ./rain { Precision, Report, Window, are_among }
 
@@ -34,21 +34,9 @@ pub fn Solver.new(
   Solver {
     precision,
     reports: proof_only(reports),
-    amounts: solved(for_amounts, reports, questions, :by_total, question_count),
-    traces: solved(for_traces, reports, questions, :by_limit, question_count),
+    amounts: Network(for_amounts, reports, questions, :by_total, question_count),
+    traces: Network(for_traces, reports, questions, :by_limit, question_count),
   }
-}
-
-fn solved(
-  measure: Measure,
-  reports: [Report],
-  questions: [Window],
-  ranking: Ranking,
-  question_count: Int,
-) -> Network {
-  var network = Network(measure, reports, questions, ranking, question_count)
-  network.solve()
-  network
 }
 
 pub fn Solver.estimate(self, window: Window) -> Estimate {
