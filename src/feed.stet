@@ -113,8 +113,7 @@ fn StationFeed.write<E>(self, edit out: csv.Writer, add: fn([u8]) fails E) {
   } except [add]
 
   accepted = @screening.accepted
-  touched = @periods.touched_by(accepted)
-  solver = Solver(accepted, @screening.precision, touched, @periods.count_during(accepted))
+  solver = Solver(accepted, @screening.precision, @periods.questions_about(accepted))
   disputed = Disputes(@screening.conflicts)
   for index in 0..@periods.count {
     window = @periods.window(index)

@@ -5,7 +5,8 @@
 // The two break ties differently, so a change to the choice changes which reports are cited.
 import ./chain { Chain, Measure }
 import ./graph { Graph, Ranking }
-import ./rain { Report, Window, are_among }
+import ./questions { Questions }
+import ./rain { Report, are_among }
 import ./routes { ForwardPass, Layout, RouteTable }
 import ./search { Search }
 
@@ -13,21 +14,18 @@ type Finder = passes(RouteTable) | search(Search)
 
 pub type Network { pub readonly graph: Graph, finder: Finder }
 
-// `reports` have to be in order, and mustn't contradict one another. `questions` are the windows
-// that `best_chain` will be asked about, though one needn't be listed if no report starts or ends
-// inside it. If many aren't, `question_count` is about how many there are in all.
+// `reports` have to be in order, and mustn't contradict one another.
 pub fn Network.new(
   measure: Measure,
   reports: [Report],
-  questions: [Window],
+  questions: Questions,
   ranking: Ranking = :by_limit,
-  question_count: Int = 0,
 ) -> Network {
   claim result.graph.measure == measure and are_among(result.graph.reports, reports)
 
   graph = useful_graph(measure, reports, ranking)
-  layout = Layout(graph, questions)
-  finder: Finder = match take quicker_search(graph, layout, max(questions.size, question_count)) {
+  layout = Layout(graph, questions.windows)
+  finder: Finder = match take quicker_search(graph, layout, questions.count()) {
     some(search) => :search(search)
     none => :passes(RouteTable(graph, layout))
   }
@@ -35,7 +33,8 @@ pub fn Network.new(
   Network { graph, finder }
 }
 
-// Returns the chain with the lowest limit between two moments, if there's any chain.
+// Returns the chain with the lowest limit between the ends of one of the questions, in either
+// direction, if there's any chain.
 pub fn Network.best_chain(self, from: Moment, to: Moment) -> Chain? {
   claim if result is some(found) {
     found.measure == @graph.measure and found.only_uses(@graph.reports)

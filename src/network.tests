@@ -31,7 +31,7 @@ fn subsets(reports: [Report]) -> List<List<Report>> {
 
 test "no smaller set of reports gives a chain's upper bound" (seed: u32) {
   reports = model.small_reports(seed, errors_in_ten: 0)
-  network = Network(:tenths, reports, model.all_windows())
+  network = Network(:tenths, reports, Questions { windows: model.all_windows() })
   for window in model.all_windows() {
     best = network.best_chain(window.start, window.end) else continue
     most = best.limit(window.start, window.end) else panic("the chain has a gap")
@@ -58,7 +58,7 @@ test "a search finds the limits that the passes do, and with no more reports" (s
   (measure, ranking) = (each(Measure.all), each(Ranking.all))
   (_, reports) = model.long_record(seed, 48, measure.precision)
   periods = List.filled_by(12, index => samples.hours(5 * index - 5, 5 * index))
-  network = Network(measure, reports, periods, ranking)
+  network = Network(measure, reports, Questions { windows: periods }, ranking)
   expect network.finder is :passes(_)
   search = search_of(network.graph) else panic("honest reports agree")
   searched = Network { ..network, finder: :search(search) }
@@ -77,8 +77,9 @@ test "a search finds the limits that the passes do, and with no more reports" (s
 
 test "only a crowded record is searched, and only if it isn't asked too much" {
   (_, crowded) = runs.crowded_record(0, :whole)
-  expect Network(:tenths, crowded, []).finder is :search(_)
-  expect Network(:tenths, crowded, [], question_count: 1_000_000).finder is :passes(_)
-  expect Network(:tenths, model.long_record(0, 120).1, []).finder is :passes(_)
+  (few, many) = (Questions { windows: [] }, Questions { windows: [], unlisted_count: 1_000_000 })
+  expect Network(:tenths, crowded, few).finder is :search(_)
+  expect Network(:tenths, crowded, many).finder is :passes(_)
+  expect Network(:tenths, model.long_record(0, 120).1, few).finder is :passes(_)
   expect pass_if_needed(:tenths, crowded) is none
 }

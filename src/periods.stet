@@ -1,5 +1,6 @@
 // Divides time into the feed's consecutive periods.
 import time
+import ./questions { Questions }
 import ./rain { Report, Window }
 
 pub type Length = Duration where it > 0s, "must be longer than zero"
@@ -79,8 +80,15 @@ pub proof fn periods_are_consecutive(periods: Periods, index: Size) {
   claim if index > 0 { periods.window(index).start == periods.window(index - 1).end }
 }
 
+// What the feed asks about the reports, which have to be in order. A period with no report before
+// it, or none after it, is answered without a search, so it needn't be counted.
+pub fn Periods.questions_about(self, reports: [Report]) -> Questions {
+  windows = @touched_by(reports)
+  Questions { windows, unlisted_count: max(@count_during(reports) - windows.size, 0) }
+}
+
 // The periods in which a report starts or ends. There can be far fewer of these than of periods.
-pub fn Periods.touched_by(self, reports: [Report]) -> List<Window> {
+fn Periods.touched_by(self, reports: [Report]) -> List<Window> {
   var indexes = Set<Size>()
   for report in reports {
     for moment in [report.window.start, report.window.end] {
@@ -93,7 +101,7 @@ pub fn Periods.touched_by(self, reports: [Report]) -> List<Window> {
 }
 
 // About how many periods there are from the first of the reports to the last, which are in order.
-pub fn Periods.count_during(self, reports: [Report]) -> Int {
+fn Periods.count_during(self, reports: [Report]) -> Int {
   (some(first), some(last)) = (reports.first(), reports.last()) else return 0
   min(@count, (last.window.end - first.window.start) / @length)
 }

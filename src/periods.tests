@@ -44,6 +44,13 @@ test "only the periods where a report starts or ends are touched" {
     == [hours(0, 6), hours(6, 12), hours(30, 36)]
 }
 
+test "the periods between those that are touched are counted as questions too" {
+  periods = Periods { start: hour(-100), length: 1h, count: 200 }
+  questions = periods.questions_about([total(0, 24, 1)])
+  expect questions.windows == [hours(0, 1), hours(24, 25)] and questions.count() == 24
+  expect periods.questions_about([total(0, 1, 1)]).count() == 2
+}
+
 test "periods have one length, and follow one another with no gap" (
   minutes: u8,
   start: i8,

@@ -3,6 +3,7 @@ import ./chain { Measure }
 import ./conflict { Conflict, is_in_any }
 import ./network
 import ./opposition
+import ./questions { Questions }
 import ./rain { Precision, Report, are_among }
 import ./solver { Solver }
 import ./weather { Weather, is_true }
@@ -134,7 +135,8 @@ fn near(reports: [Report], suspect: Report, reach: Duration) -> [Report] {
 fn ruled_out(suspects: [Report], accepted: [Report], precision: Precision) -> List<Report> {
   claim are_among(result, suspects)
 
-  solver = Solver(accepted, precision, suspects.map(suspect => suspect.window))
+  windows = suspects.map(suspect => suspect.window)
+  solver = Solver(accepted, precision, Questions { windows })
   suspects.filter(suspect => not solver.estimate(suspect.window).allows(suspect.amount))
 }
 

@@ -3,6 +3,7 @@ import ./chain { Chain, Measure, Step }
 import ./estimate { Estimate }
 import ./graph
 import ./network { Network }
+import ./questions { Questions }
 import ./rain { Precision, Report, Window, are_among }
 
 pub type Solver {
@@ -15,15 +16,8 @@ pub type Solver {
   claim @amounts.graph.measure.precision == @precision
     and @traces.graph.measure.precision == @precision
 
-// `reports` have to be in order, and mustn't contradict one another. `questions` are the windows
-// that will be estimated, though one needn't be listed if no report starts or ends inside it.
-// If many aren't, `question_count` is about how many there are in all.
-pub fn Solver.new(
-  reports: [Report],
-  precision: Precision,
-  questions: [Window],
-  question_count: Int = 0,
-) -> Solver {
+// `reports` have to be in order, and mustn't contradict one another.
+pub fn Solver.new(reports: [Report], precision: Precision, questions: Questions) -> Solver {
   claim result.reports == reports and result.precision == precision
 
   (for_amounts, for_traces) = match precision {
@@ -34,8 +28,8 @@ pub fn Solver.new(
   Solver {
     precision,
     reports: proof_only(reports),
-    amounts: Network(for_amounts, reports, questions, :by_total, question_count),
-    traces: Network(for_traces, reports, questions, :by_limit, question_count),
+    amounts: Network(for_amounts, reports, questions, :by_total),
+    traces: Network(for_traces, reports, questions, :by_limit),
   }
 }
 

@@ -3,7 +3,8 @@ import ./plain
 import ./samples { hours, total, trace_in }
 
 fn bounds(reports: [Report], window: Window, precision: Precision = :whole) -> Text {
-  found = Solver(rain.in_order(reports), precision, [window]).estimate(window)
+  found =
+    Solver(rain.in_order(reports), precision, Questions { windows: [window] }).estimate(window)
   if found.most is some(most) { "{found.least}..{most}" } else { "{found.least}.." }
 }
 
@@ -36,7 +37,7 @@ test "bounds are those found by trying every weather, and the cited reports alon
   reports = model.small_reports(seed, errors_in_ten: 0)
   possible = model.weathers(reports)
   for window in model.all_windows() {
-    found = Solver(reports, :whole, [window]).estimate(window)
+    found = Solver(reports, :whole, Questions { windows: [window] }).estimate(window)
     expect (found.least, found.most) == model.bounds(possible, window)
     expect found.reports.all(report => reports.has(report))
     expect bounds(found.reports, window) == bounds(reports, window)
@@ -77,7 +78,7 @@ test "over three days, bounds match a plain search and hold the real weather" (s
   limits = plain_limits(reports, 72)
   for length in [1, 3, 6, 24, 36] {
     periods = List.filled_by(72 / length, index => hours(index * length, (index + 1) * length))
-    solver = Solver(reports, :whole, periods)
+    solver = Solver(reports, :whole, Questions { windows: periods })
     for index, period in periods {
       found = solver.estimate(period)
       expect found.allows(model.amount_of(model.observed(hourly, period)))
@@ -106,7 +107,7 @@ test "a sum of rounded totals is rounded once, however many there are" {
 }
 
 fn cited_if_rounded(reports: [Report], window: Window) -> List<Report> {
-  Solver(rain.in_order(reports), :rounded, [window]).estimate(window).reports
+  Solver(rain.in_order(reports), :rounded, Questions { windows: [window] }).estimate(window).reports
 }
 
 test "a rounded total is cited alone for its own hours, though others narrow its rain" {
@@ -125,7 +126,7 @@ test "rounded bounds hold the real rain, are the narrowest, and follow from what
   (hourly, reports) = model.long_record(seed, 48, :rounded)
   for length in [1, 3, 6, 24, 48] {
     periods = List.filled_by(48 / length, index => hours(index * length, (index + 1) * length))
-    solver = Solver(reports, :rounded, periods)
+    solver = Solver(reports, :rounded, Questions { windows: periods })
     for period in periods {
       found = solver.estimate(period)
       expect found.allows(model.amount_of(model.observed(hourly, period, :rounded)))
