@@ -15,8 +15,10 @@ pub data Link { from: Node, to: Node, limit: Limit, report: Size? = none }
 // The nodes at which a report starts and ends.
 pub data Span { start: Node, end: Node }
 
-// What makes one chain narrower than another. A network that goes by totals alone cites no report
-// just to exclude a total, but it can miss a contradiction.
+// What makes one chain narrower than another. By limit, "below 5" beats "at most 5", even if it
+// takes more reports. By total they tie, so the chain with fewer reports wins. But then "below 0"
+// is taken for "at most 0", which hides a trace or a contradiction. The two only differ in half
+// tenths, since the other measures exclude no limit.
 pub type Ranking = by_limit | by_total
 
 pub type Graph {

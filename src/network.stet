@@ -67,6 +67,9 @@ pub fn pass_if_needed(measure: Measure, reports: [Report]) -> ForwardPass? {
   ForwardPass(graph, layout)
 }
 
+// Leaves out the reports that say nothing in this measure, as a measured amount says nothing of
+// showers. Such a report can't be added, and subtracting it does no better than slipping back. So
+// no best chain and no contradiction needs it, and without it there are fewer nodes to search.
 fn useful_graph(measure: Measure, reports: [Report], ranking: Ranking) -> Graph {
   useful = reports.filter(
     report => measure.subtracted(report.amount).is_negative()

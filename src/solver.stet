@@ -20,6 +20,9 @@ pub type Solver {
 pub fn Solver.new(reports: [Report], precision: Precision, questions: Questions) -> Solver {
   claim result.reports == reports and result.precision == precision
 
+  // A station that rounds has one measure, but it's solved in both rankings. A measured bound
+  // depends only on a chain's total, so ranking by limit would cite reports that don't move it. Yet
+  // only that ranking tells "more than nothing", which is a trace, from "at least nothing".
   (for_amounts, for_traces) = match precision {
     :whole => (Measure.tenths, Measure.showers)
     :rounded => (Measure.half_tenths, Measure.half_tenths)
