@@ -22,7 +22,7 @@ pub data Span { start: Node, end: Node }
 pub type Ranking = by_limit | by_total
 
 pub type Graph {
-  pub readonly measure: Measure,
+  pub measure: Measure,  // The nodes don't depend on it, so it can be changed.
   pub readonly reports: List<Report>,
   pub readonly spans: List<Span>,  // One for each report.
   moments: List<Moment>,

@@ -36,9 +36,12 @@ pub fn circuit_through(suspect: Report, witnesses: [Report], precision: Precisio
     every step in found.steps { step.report == suspect or witnesses.has(step.report) }
   }
 
-  for measure in chain.measures_for(precision) {
-    graph = Graph(measure, witnesses + [suspect])
-    strays = graph.reports.map(report => stray_from(suspect.window, report.window))
+  // One graph serves every measure, since finding the nodes is much of the work.
+  measures = chain.measures_for(precision)
+  var graph = Graph(measures[0], witnesses + [suspect])
+  strays = graph.reports.map(report => stray_from(suspect.window, report.window))
+  for measure in measures {
+    graph.measure = measure
     var links = crossings(graph, 0, witnesses.size)
     for node in reverse 1..graph.node_count() { links.push(slipping_back(node)) }
 
