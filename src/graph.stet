@@ -97,6 +97,7 @@ pub fn Graph.chain_along(self, route: [Link]) -> Chain {
   claim result.measure == @measure and result.only_uses(@reports)
 
   var steps = List<Step>()
+  steps.reserve(route.size)
   for link in route {
     index = link.report else continue
     steps.push(Step { report: @reports[index], is_added: link.from < link.to })

@@ -90,10 +90,15 @@ pub fn RouteTable.best_route(self, origin: Node, target: Node) -> List<Link>? {
   @links_between(origin, target)
 }
 
+fn RouteTable.route(self, from: Node, to: Node) -> Route {
+  @routes[@layout.slot(from, to)] else panic("each leg of a route has a route")
+}
+
 fn RouteTable.links_between(self, origin: Node, target: Node) -> List<Link> {
   var links = List<Link>(), legs: List<(Node, Node)> = [(origin, target)]
+  links.reserve(@route(origin, target).report_count)
   while legs.pop() is some((from, to)) {
-    route = @routes[@layout.slot(from, to)] else panic("each leg of a route has a route")
+    route = @route(from, to)
     match route.way {
       :slip_back => {}
       :across(index) => links.push(Link { from, to, limit: route.limit, report: index })
