@@ -1,7 +1,6 @@
 // The narrowest estimates that a station's accepted reports allow.
 import ./chain { Chain, Measure, Step }
 import ./estimate { Estimate }
-import ./graph
 import ./network { Network }
 import ./questions { Questions }
 import ./rain { Precision, Report, Window, are_among }
