@@ -177,7 +177,7 @@ The searches for the best reports aren't proved. Each chain of reports that they
 - The CSV is written correctly, with the text of the `reports` and `conflicts` cells, the statuses other than `exact`, and the list of conflicts.
 - Each output goes where it was asked for, and overwrites no input, list or other output. A saved feed is the old one or the new one after a crash, a power cut or two runs at once.
 
-`stet test --scripts` runs the tests. src/main.tests says which file has each rule's examples. The main test, src/drawn.tests, draws whole runs of up to five days, and audits all that they print against a slow model that shares nothing with the searches. The scripts in test/ check less, but on the built program:
+`stet test --scripts` runs the tests. src/main.tests says which file has each rule's examples. The main tests, in src/drawn.tests, draw whole runs and audit all that they print against a slow model, which shares nothing with the searches. No drawn record lasts over five days, or has much over two hundred totals at once. The scripts in test/ try larger ones on the built program, but check less:
 
 | Script | What it checks |
 |-|-|
